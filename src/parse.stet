@@ -1,0 +1,200 @@
+// Reads a truss file, whose format README.md describes, and converts its units to m and kN.
+import math { pi }
+import vectors { vec2 }
+import ./truss { Joint, Kind, Material, Member, Section, Support, Truss }
+
+// The line is none for a mistake in the file as a whole.
+pub data Mistake { line: Int?, message: Text }
+
+// These are far outside anything that's built. They keep the solver's products within a float's
+// range.
+const largest_number = 1e15
+const smallest_size = 1e-9
+
+const millimeter = 1e-3
+const megapascal = 1e3
+const gigapascal = 1e6
+
+// A statement only names things of the kinds above it, so the file is read in this order.
+table Keyword | operands: Str {
+  material    | "NAME MODULUS YIELD"
+  section     | "NAME MATERIAL SHAPE SIZE..."
+  joint       | "NAME X Y"
+  support     | "JOINT pin|roller|wall-roller"
+  load        | "JOINT FX FY"
+  bar         | "NAME JOINT JOINT SECTION"
+  tie         | "NAME JOINT JOINT SECTION"
+}
+
+type Statement { line: Int, keyword: Keyword, words: List<Str> }
+
+fn Statement.mistake(self, message: Str) -> Mistake { Mistake { line: @line, message } }
+
+fn Statement.wrong_form(self) -> Mistake {
+  @mistake("expected `{@keyword.name} {@keyword.operands}`")
+}
+
+fn Statement.number(self, word: Str) -> F64 {
+  number = word.to_float() else fail @mistake("`{word}` isn't a number")
+  if number.abs() > largest_number { fail @mistake("`{word}` is too large") }
+  number
+}
+
+fn Statement.positive(self, word: Str) -> F64 {
+  number = @number(word)
+  if number <= 0.0 { fail @mistake("`{word}` has to be above zero") }
+  if number < smallest_size { fail @mistake("`{word}` is too small") }
+  number
+}
+
+fn Statement.look_up<T: Copy>(self, known: Map<Text, T>, what: Str, name: Str) -> T {
+  known.get(name) else fail @mistake("there's no {what} named `{name}`")
+}
+
+fn Statement.check_new<T>(self, known: Map<Text, T>, what: Str, name: Str) {
+  if known.has(name) { fail @mistake("there's already a {what} named `{name}`") }
+}
+
+// Returns the area in mm², and the second moment of area about the weaker axis in mm⁴.
+fn Statement.shape(self, words: [Str]) -> (F64, F64) {
+  match words {
+    ["rod", diameter] => circle(@positive(diameter))
+    ["tube", diameter, wall] => {
+      outside = @positive(diameter)
+      inside = outside - 2.0 * @positive(wall)
+      if not 0.0 < inside < outside { fail @mistake("a tube of {diameter} can't have that wall") }
+      (circle(outside).0 - circle(inside).0, circle(outside).1 - circle(inside).1)
+    }
+    ["rect", width, depth] => rectangle(@positive(width), @positive(depth))
+    ["custom", area, inertia] => (@positive(area), @positive(inertia))
+    else => fail @mistake(
+      "a shape is `rod DIAMETER`, `tube DIAMETER WALL`, `rect WIDTH DEPTH` or `custom AREA INERTIA`"
+    )
+  }
+}
+
+fn circle(diameter: F64) -> (F64, F64) {
+  (pi * diameter.powi(2) / 4.0, pi * diameter.powi(4) / 64.0)
+}
+
+fn rectangle(width: F64, depth: F64) -> (F64, F64) {
+  (width * depth, max(width, depth) * min(width, depth).powi(3) / 12.0)
+}
+
+// What has been read so far.
+type Draft {
+  truss: Truss = Truss { joints: [], members: [] },
+  materials: Map<Text, Material> = Map(),
+  sections: Map<Text, Section> = Map(),
+  joint_positions: Map<Text, Size> = Map(),
+  member_positions: Map<Text, Size> = Map(),
+}
+
+fn Draft.add_material(edit self, statement: Statement) {
+  [name, modulus, yield_stress] = statement.words else fail statement.wrong_form()
+  statement.check_new(@materials, "material", name)
+  @materials[name] = Material {
+    modulus: statement.positive(modulus) * gigapascal,
+    yield_stress: statement.positive(yield_stress) * megapascal,
+  }
+}
+
+fn Draft.add_section(edit self, statement: Statement) {
+  [name, material_name, ..] = statement.words else fail statement.wrong_form()
+  statement.check_new(@sections, "section", name)
+  material = statement.look_up(@materials, "material", material_name)
+  (area, inertia) = statement.shape(statement.words[2..])
+  @sections[name] = Section {
+    material,
+    area: area * millimeter.powi(2),
+    inertia: inertia * millimeter.powi(4),
+  }
+}
+
+fn Draft.add_joint(edit self, statement: Statement) {
+  [name, x, y] = statement.words else fail statement.wrong_form()
+  statement.check_new(@joint_positions, "joint", name)
+  @joint_positions[name] = @truss.joints.size
+  @truss.joints.push(Joint { name, at: vec2(statement.number(x), statement.number(y)) })
+}
+
+fn Draft.add_support(edit self, statement: Statement) {
+  [name, kind] = statement.words else fail statement.wrong_form()
+  edit joint = @truss.joints[statement.look_up(@joint_positions, "joint", name)]
+  if joint.support != :unsupported { fail statement.mistake("`{name}` already has a support") }
+  joint.support = match kind {
+    "pin" => Support.pin
+    "roller" => Support.roller
+    "wall-roller" => Support.wall_roller
+    else => fail statement.wrong_form()
+  }
+}
+
+fn Draft.add_load(edit self, statement: Statement) {
+  [name, x, y] = statement.words else fail statement.wrong_form()
+  edit joint = @truss.joints[statement.look_up(@joint_positions, "joint", name)]
+  joint.load += vec2(statement.number(x), statement.number(y))
+}
+
+fn Draft.add_member(edit self, statement: Statement, kind: Kind) {
+  [name, from, to, section] = statement.words else fail statement.wrong_form()
+  statement.check_new(@member_positions, "member", name)
+  member = Member {
+    name,
+    kind,
+    from: statement.look_up(@joint_positions, "joint", from),
+    to: statement.look_up(@joint_positions, "joint", to),
+    section: statement.look_up(@sections, "section", section),
+  }
+
+  if @truss.span(member).length() < smallest_size {
+    fail statement.mistake("both ends of `{name}` are in the same place")
+  }
+
+  @member_positions[name] = @truss.members.size
+  @truss.members.push(member)
+}
+
+fn statements(text: Str) -> List<Statement> {
+  var found = List<Statement>()
+  for index, content in text.lines() {
+    line = index + 1
+    words = content.cut('#').0.words().list()
+    first = words.first() else continue
+    keyword = Keyword.from_name(first) else {
+      known = Keyword.all.map(keyword => keyword.name).join(", ")
+      fail Mistake { line, message: "`{first}` isn't one of {known}" }
+    }
+
+    found.push(Statement { line, keyword, words: copy words[1..] })
+  }
+
+  found
+}
+
+pub fn read_truss(input: [u8]) -> Truss {
+  text = input.utf8() else fail Mistake { line: none, message: "the file isn't UTF-8 text" }
+
+  // Bars and ties sort as one kind, so that members keep the order that they have in the file.
+  var in_order = statements(text.trim_prefix("\u{feff}"))
+  in_order.sort_by(statement => min(Int(statement.keyword), Int(Keyword.bar)))
+
+  var draft = Draft {}
+  for statement in in_order {
+    match statement.keyword {
+      :material => draft.add_material(statement)
+      :section => draft.add_section(statement)
+      :joint => draft.add_joint(statement)
+      :support => draft.add_support(statement)
+      :load => draft.add_load(statement)
+      :bar => draft.add_member(statement, :bar)
+      :tie => draft.add_member(statement, :tie)
+    }
+  }
+
+  if draft.truss.members.is_empty() {
+    fail Mistake { line: none, message: "there are no bars or ties" }
+  }
+
+  draft.truss
+}

@@ -1,0 +1,70 @@
+const sample = """
+  tie stay B A thin   # Statements may come in any order.
+  bar post A B thin
+  load B 1 -2
+  load B 0.5 -3
+
+  joint A 0 0
+  joint B 3 4
+  support A pin
+  support B wall-roller
+  section thin steel rod 10
+  material steel 200 250
+  """
+
+test "reads every kind of statement" {
+  truss = read_truss(sample)
+  expect truss.joints == [
+    Joint { name: "A", at: vec2(0.0, 0.0), support: :pin },
+    Joint { name: "B", at: vec2(3.0, 4.0), support: :wall_roller, load: vec2(1.5, -5.0) },
+  ]
+  expect truss.members.map(member => "{member.kind} {member.name} {member.from} {member.to}")
+    == ["tie stay 1 0", "bar post 0 1"]
+  expect truss.members[0].section.material == Material { modulus: 2e8, yield_stress: 2.5e5 }
+}
+
+test "reads a file that was saved on Windows" {
+  expect read_truss("\u{feff}" + sample.replace("\n", "\r\n")) == read_truss(sample)
+}
+
+test "each shape has its handbook area and inertia" {
+  (shape, area, inertia) = each(
+    ("rod 20", 314.16, 7853.98),
+    ("tube 60 4", 703.72, 277264.4),
+    ("rect 50 150", 7500.0, 1562500.0),
+    ("rect 150 50", 7500.0, 1562500.0),
+    ("custom 480 45900", 480.0, 45900.0),
+  )
+  section = read_truss(sample.replace("rod 10", shape)).members[0].section
+  expect (section.area * 1e6).is_near(area, 0.01)
+  expect (section.inertia * 1e12).is_near(inertia, 0.1)
+}
+
+test "a mistake is reported with its line" {
+  (line, message) = each(
+    ("beam x", "`beam` isn't one of material, section, joint, support, load, bar, tie"),
+    ("joint C 1", "expected `joint NAME X Y`"),
+    ("joint C 1 2 3", "expected `joint NAME X Y`"),
+    ("joint C 1,5 2", "`1,5` isn't a number"),
+    ("joint C NaN 2", "`NaN` isn't a number"),
+    ("load A 0 -1e300", "`-1e300` is too large"),
+    ("joint A 1 2", "there's already a joint named `A`"),
+    ("bar stay A B thin", "there's already a member named `stay`"),
+    ("material steel 1 1", "there's already a material named `steel`"),
+    ("section thin steel rod 1", "there's already a section named `thin`"),
+    ("bar x A C thin", "there's no joint named `C`"),
+    ("load a 0 1", "there's no joint named `a`"),
+    ("tie x A B thick", "there's no section named `thick`"),
+    ("section s oak rod 1", "there's no material named `oak`"),
+    ("bar x A A thin", "both ends of `x` are in the same place"),
+    ("support A roller", "`A` already has a support"),
+    ("support C fixed\njoint C 1 1", "expected `support JOINT pin|roller|wall-roller`"),
+    ("material oak 0 20", "`0` has to be above zero"),
+    ("section s steel rod 1e-200", "`1e-200` is too small"),
+    ("section s steel tube 20 10", "a tube of 20 can't have that wall"),
+  )
+  expect read_truss("{sample}\n{line}") fails Mistake { line: 12, message }
+}
+
+expect read_truss("") fails Mistake { line: none, message: "there are no bars or ties" }
+expect read_truss([0xff]) fails Mistake { line: none, message: "the file isn't UTF-8 text" }

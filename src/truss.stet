@@ -1,0 +1,37 @@
+// A truss as the builder drew it. Lengths are in m and forces in kN, with x to the right and y up.
+import vectors { Vec2 }
+
+pub type Vector = Vec2<F64>
+
+pub table Support | holds_x: Bool | holds_y: Bool {
+  unsupported     | false         | false
+  pin             | true          | true
+  roller          | false         | true
+  wall_roller     | true          | false
+}
+
+pub data Joint {
+  name: Text,
+  at: Vector,
+  support: Support = :unsupported,
+  load: Vector = Vec2.zero(),
+}
+
+// Both are in kN/m².
+pub data Material { modulus: F64, yield_stress: F64 }
+
+// The area is in m². The inertia is the second moment of area about the weaker axis, in m⁴.
+pub data Section { material: Material, area: F64, inertia: F64 }
+
+// A bar can push or pull. A tie can only pull.
+pub type Kind = bar | tie
+
+// `from` and `to` are positions in the truss's list of joints.
+pub data Member { name: Text, kind: Kind, from: Size, to: Size, section: Section }
+
+pub data Truss { joints: List<Joint>, members: List<Member> }
+
+// Returns the vector from the member's first joint to its second.
+pub fn Truss.span(self, member: Member) -> Vector {
+  @joints[member.to].at - @joints[member.from].at
+}
