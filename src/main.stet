@@ -5,6 +5,8 @@ import cli
 import io
 import system
 import ./parse
+import ./report
+import ./solve { solve }
 
 // Checks a pin-jointed plane truss.
 data Options {
@@ -16,6 +18,7 @@ Options is cli.Cli { file as "FILE" }
 table Exit    | code: u8 {
   holds       | 0
   bad_input   | 2
+  mechanism   | 3
   output_lost | 5
 }
 
@@ -34,10 +37,14 @@ fn main() -> u8 {
     return stop(:bad_input, "{place}{mistake.message}")
   }
 
-  text = "{truss.joints.size} joints, {truss.members.size} members\n"
+  (text, exit) = match solve(truss) {
+    :stands => (copy "The truss stands.\n", Exit.holds)
+    :mechanism(mechanism) => (report.refusal(truss, mechanism), Exit.mechanism)
+  }
+
   io.with_stdout(add => add(text)) catch e {
     return stop(:output_lost, "the output is incomplete: {e}")
   }
 
-  Exit.holds.code
+  exit.code
 }

@@ -23,9 +23,24 @@ fn with_tool(scene: fn()) {
 
 test "reads a file or standard input" with scenarios {
   with_tool(() => {
-    expect run_command("gable") == CommandResult { stdout: "3 joints, 3 members\n" }
+    expect run_command("gable") == CommandResult { stdout: "The truss stands.\n" }
     expect run_command("", input: gable) == run_command("gable")
     expect run_command("-", input: gable) == run_command("gable")
+  })
+}
+
+test "a mechanism gets its moving joints, and no forces" with scenarios {
+  stdout = """
+    REFUSED: this is a mechanism. It can move without stretching a member.
+
+    joint  free to move
+    B      sideways
+    C      sideways and vertically
+
+    """
+  with_tool(() => {
+    expect run_command("", input: gable.replace("bar base", "# bar base"))
+      == CommandResult { exit_code: 3, stdout }
   })
 }
 

@@ -1,0 +1,110 @@
+// A truss's linear algebra, for any choice of which members are in place. Movements are taken to be
+// small, so every member keeps the direction that it was drawn with.
+import random
+import vectors { Vec2 }
+import ./band { Factor, Term }
+import ./ordering
+import ./truss { Truss, Vector }
+
+// A motion is free if it stretches the members by no more than about this share of its own size.
+// That's far above rounding error, and far below anything that could carry a load.
+const free_stretch = 1e-9
+
+// In a motion whose largest part is 1, a smaller movement or stretch than this counts as none.
+pub const least_motion = 1e-6
+
+pub type Axis = x | y
+
+// One way in which one joint can move.
+pub data Freedom { joint: Size, axis: Axis }
+
+// The direction is a unit vector.
+data Link { from: Size, to: Size, direction: Vector }
+
+// A freedom's position in `freedoms` is its column in the matrices.
+pub type Frame { joint_count: Size, links: List<Link>, pub readonly freedoms: List<Freedom> }
+
+pub fn Frame.new(truss: Truss) -> Frame {
+  var freedoms = List<Freedom>()
+  for joint in ordering.neighbors_together(truss) {
+    support = truss.joints[joint].support
+    if not support.holds_x { freedoms.push(Freedom { joint, axis: :x }) }
+    if not support.holds_y { freedoms.push(Freedom { joint, axis: :y }) }
+  }
+
+  links = truss.members.map(member => {
+    span = truss.span(member)
+    Link { from: member.from, to: member.to, direction: span.scale(1.0 / span.length()) }
+  })
+
+  Frame { joint_count: truss.joints.size, links, freedoms }
+}
+
+// Returns this freedom's part of a list that has a vector for each joint.
+pub fn Freedom.part_of(self, per_joint: [Vector]) -> F64 { per_joint[@joint].component(Int(@axis)) }
+
+// Adds a support that stops the motion, where it's largest.
+pub fn Frame.hold(edit self, motion: [Vector]) {
+  column = @freedoms.find_max_by(freedom => freedom.part_of(motion).abs())
+    else panic("a motion has a freedom that moves")
+  _ = @freedoms.remove(column)
+}
+
+// Returns a way for the joints to move that changes the length of no member that's in place, scaled
+// so that its largest part is 1. Returns none if those members make the frame rigid.
+pub fn Frame.free_motion(self, is_in_place: [Bool]) -> List<Vector>? {
+  // Each pass keeps the free part of the motion, and shrinks a part that stretches members by s to
+  // (free_stretch / s)² of its size. A regular start could have no free part, so it's a random one.
+  factor = @factor(member => if is_in_place[member] { 1.0 } else { 0.0 }, free_stretch)
+  var rng = random.new(1)
+  var motion = @freedoms.map(_ => rng.normal())
+  for _ in 0..4 {
+    motion = factor.solve(motion.map(part => part * free_stretch * free_stretch))
+    if largest_magnitude(motion) < free_stretch { return none }
+  }
+
+  size = largest_magnitude(motion)
+  @by_joint(motion.map(part => part / size))
+}
+
+// Factors the matrix that turns movements into each member's stretch times its weight.
+fn Frame.factor(self, weight_of: fn(Int) -> F64, ridge: F64) -> Factor {
+  var columns: List<[Size?; 2]> = List.filled(@joint_count, [none, none])
+  for column, freedom in @freedoms { columns[freedom.joint][Int(freedom.axis)] = column }
+
+  var rows = List<List<Term>>()
+  for member, link in @links {
+    weight = weight_of(member)
+    if weight == 0.0 { continue }
+    var row = List<Term>()
+    for (joint, scale) in [(link.from, -weight), (link.to, weight)] {
+      for axis in 0..2 {
+        column = columns[joint][axis] else continue
+        row.push(Term { column, value: scale * link.direction.component(axis) })
+      }
+    }
+
+    row.sort_by(term => term.column)
+    rows.push(row)
+  }
+
+  Factor(@freedoms.size, rows, ridge)
+}
+
+fn Frame.by_joint(self, by_column: [F64]) -> List<Vector> {
+  var per_joint: List<Vector> = List.filled(@joint_count, Vec2.zero())
+  for column, freedom in @freedoms {
+    match freedom.axis {
+      :x => per_joint[freedom.joint].x = by_column[column]
+      :y => per_joint[freedom.joint].y = by_column[column]
+    }
+  }
+
+  per_joint
+}
+
+pub fn largest_magnitude(values: [F64]) -> F64 {
+  var largest = 0.0
+  for value in values { largest = max(largest, value.abs()) }
+  largest
+}

@@ -1,0 +1,49 @@
+import ./samples { girder, panel, rising, sketch }
+
+// Names each joint that moves, with its directions, or returns none if the truss stands.
+fn moving(truss: Truss) -> Text? {
+  :mechanism(mechanism) = solve(truss) else return none
+  names = mechanism.joints.map(each_joint => {
+    x = if each_joint.in_x { "x" } else { "" }
+    y = if each_joint.in_y { "y" } else { "" }
+    "{truss.joints[each_joint.joint].name}:{x}{y}"
+  })
+
+  names.join(" ")
+}
+
+test "a panel sways unless it has a diagonal" {
+  expect moving(sketch(panel)) == "C:x D:x"
+  expect moving(sketch(panel + "bar AC A C s")) is none
+}
+
+test "only the loose part of a truss is named" {
+  braced = panel + "bar AC A C s; joint E 5 5;"
+  expect moving(sketch(braced)) == "E:xy"
+  expect moving(sketch(braced + "bar CE C E s")) == "E:xy"
+  expect moving(sketch(braced + "bar CE C E s; bar DE D E s")) is none
+}
+
+test "a rigid shape still needs enough supports" {
+  triangle = "joint A 0 0; joint B 4 0; joint C 4 3; bar a B C s; bar b A C s; bar c A B s;"
+  expect moving(sketch(triangle)) == "A:xy B:xy C:xy"
+  expect moving(sketch(triangle + "support A roller; support B roller")) == "A:x B:x C:x"
+  expect moving(sketch(triangle + "support A pin; support B wall-roller")) == "B:y C:xy"
+  expect moving(sketch(triangle + "support A pin; support C wall-roller")) is none
+}
+
+test "a joint between two members in line is free, though rounding bends the line" {
+  places = each(
+    "joint A 0 0; joint B 0.3 0.1; joint C 0.9 0.3",
+    "joint A 0 0; joint B 1 0.3333333333; joint C 3 1",
+    "joint A 500000.1 5000000.1; joint B 500003.2 5000001.3; joint C 500006.3 5000002.5",
+  )
+  expect moving(sketch("{places}; support A pin; support C pin; bar a A B s; bar b B C s"))
+    == "B:xy"
+}
+
+test "a long girder stands, and folds if one diagonal is moved to another panel" {
+  expect moving(girder(500, i => rising("bar", i))) is none
+  folding = girder(500, i => if i == 200 { "bar extra t7 b8 s" } else { rising("bar", i) })
+  expect solve(folding) is :mechanism(mechanism) and mechanism.joints.size == 1000
+}
