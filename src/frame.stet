@@ -4,7 +4,7 @@ import random
 import vectors { Vec2 }
 import ./band { Factor, Term }
 import ./ordering
-import ./truss { Truss, Vector }
+import ./truss { Response, Truss, Vector, largest_magnitude }
 
 // A motion is free if it stretches the members by no more than about this share of its own size.
 // That's far above rounding error, and far below anything that could carry a load.
@@ -13,13 +13,19 @@ const free_stretch = 1e-9
 // In a motion whose largest part is 1, a smaller movement or stretch than this counts as none.
 pub const least_motion = 1e-6
 
+// A force below this share of the largest one is rounding error, and counts as none.
+const least_force = 1e-9
+
+// Floats can't hold enough digits to solve this truss.
+pub data Imprecise {}
+
 pub type Axis = x | y
 
 // One way in which one joint can move.
 pub data Freedom { joint: Size, axis: Axis }
 
 // The direction is a unit vector.
-data Link { from: Size, to: Size, direction: Vector }
+data Link { from: Size, to: Size, direction: Vector, stiffness: F64 }
 
 // A freedom's position in `freedoms` is its column in the matrices.
 pub type Frame { joint_count: Size, links: List<Link>, pub readonly freedoms: List<Freedom> }
@@ -32,9 +38,11 @@ pub fn Frame.new(truss: Truss) -> Frame {
     if not support.holds_y { freedoms.push(Freedom { joint, axis: :y }) }
   }
 
-  links = truss.members.map(member => {
-    span = truss.span(member)
-    Link { from: member.from, to: member.to, direction: span.scale(1.0 / span.length()) }
+  links = truss.members.map(member => Link {
+    from: member.from,
+    to: member.to,
+    direction: truss.direction(member),
+    stiffness: truss.stiffness(member),
   })
 
   Frame { joint_count: truss.joints.size, links, freedoms }
@@ -65,6 +73,57 @@ pub fn Frame.free_motion(self, is_in_place: [Bool]) -> List<Vector>? {
 
   size = largest_magnitude(motion)
   @by_joint(motion.map(part => part / size))
+}
+
+// Returns how much longer the movements make this member.
+pub fn Frame.stretch(self, member: Size, movements: [Vector]) -> F64 {
+  link = @links[member]
+  link.direction.dot(movements[link.to] - movements[link.from])
+}
+
+// Solves for the loads, with every member that's in place able to push and pull. Those members have
+// to make the frame rigid.
+pub fn Frame.carry(self, is_in_place: [Bool], loads: [Vector]) -> Response {
+  stiffness = List.filled_by(@links.size, member => if is_in_place[member] {
+    @links[member].stiffness
+  } else {
+    0.0
+  })
+
+  factor = @factor(member => stiffness[member].sqrt(), 0.0)
+  var movements: List<Vector> = loads.map(_ => Vec2.zero()), forces = @links.map(_ => 0.0)
+
+  // Each pass solves for what the last left unbalanced. It corrects the forces directly, because
+  // the movements of a flexible truss are too large to hold the last digits of a stretch.
+  var unbalanced = @unbalanced(loads, forces)
+  loop {
+    before = largest_magnitude(unbalanced)
+    step = @by_joint(factor.solve(unbalanced))
+    for joint in 0..@joint_count { movements[joint] += step[joint] }
+    for member in 0..@links.size { forces[member] += stiffness[member] * @stretch(member, step) }
+    unbalanced = @unbalanced(loads, forces)
+    if not largest_magnitude(unbalanced) < before / 2.0 { break }
+  }
+
+  noise = least_force * largest_magnitude(forces)
+  if not (noise.is_finite() and largest_magnitude(unbalanced) <= noise) { fail Imprecise {} }
+  Response {
+    movements,
+    forces: forces.map(force => if force.abs() <= noise { 0.0 } else { force }),
+  }
+}
+
+// Returns the net force on each freedom.
+fn Frame.unbalanced(self, loads: [Vector], forces: [F64]) -> List<F64> {
+  var totals = copy loads
+  for member, link in @links { link.pull(edit totals, forces[member]) }
+  @freedoms.map(freedom => freedom.part_of(totals))
+}
+
+// Adds a force that draws the member's two joints together.
+fn Link.pull(self, edit loads: [Vector], force: F64) {
+  loads[@from] += @direction.scale(force)
+  loads[@to] -= @direction.scale(force)
 }
 
 // Factors the matrix that turns movements into each member's stretch times its weight.
@@ -101,10 +160,4 @@ fn Frame.by_joint(self, by_column: [F64]) -> List<Vector> {
   }
 
   per_joint
-}
-
-pub fn largest_magnitude(values: [F64]) -> F64 {
-  var largest = 0.0
-  for value in values { largest = max(largest, value.abs()) }
-  largest
 }

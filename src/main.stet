@@ -6,6 +6,7 @@ import io
 import system
 import ./parse
 import ./report
+import ./results
 import ./solve { solve }
 
 // Checks a pin-jointed plane truss.
@@ -19,6 +20,7 @@ table Exit    | code: u8 {
   holds       | 0
   bad_input   | 2
   mechanism   | 3
+  imprecise   | 4
   output_lost | 5
 }
 
@@ -37,8 +39,18 @@ fn main() -> u8 {
     return stop(:bad_input, "{place}{mistake.message}")
   }
 
-  (text, exit) = match solve(truss) {
-    :stands => (copy "The truss stands.\n", Exit.holds)
+  outcome = solve(truss) catch _ {
+    return stop(
+      :imprecise,
+      "can't solve this accurately: it's almost a mechanism, or its stiffnesses differ too widely",
+    )
+  }
+
+  (text, exit) = match outcome {
+    :stands(response) => {
+      members = results.member_results(truss, response.forces)
+      (report.findings(truss, members, response.movements), Exit.holds)
+    }
     :mechanism(mechanism) => (report.refusal(truss, mechanism), Exit.mechanism)
   }
 

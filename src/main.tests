@@ -21,9 +21,24 @@ fn with_tool(scene: fn()) {
   scenarios.run(main, autostart: false, files: [("gable", gable)], scene)
 }
 
+test "prints each member's force and each joint's movement" with scenarios {
+  stdout = """
+    member  kind  state    force kN
+    left    bar   pushing    10.000
+    right   bar   pushing    10.000
+    base    bar   pulling     8.000
+
+    joint  right mm   up mm
+    A         0.000   0.000
+    B         0.640   0.000
+    C         0.320  -1.260
+
+    """
+  with_tool(() => { expect run_command("gable") == CommandResult { stdout } })
+}
+
 test "reads a file or standard input" with scenarios {
   with_tool(() => {
-    expect run_command("gable") == CommandResult { stdout: "The truss stands.\n" }
     expect run_command("", input: gable) == run_command("gable")
     expect run_command("-", input: gable) == run_command("gable")
   })
@@ -52,6 +67,15 @@ test "input that can't be used exits with 2" with scenarios {
       == CommandResult { exit_code: 2, stderr: "truss: line 12: there's no joint named `D`\n" }
     expect run_command("", input: "")
       == CommandResult { exit_code: 2, stderr: "truss: there are no bars or ties\n" }
+  })
+}
+
+test "a truss that floats can't solve exits with 4, and gets no forces" with scenarios {
+  input = gable.replace("base A B tube", "base A B hair") + "section hair steel rod 1e-8"
+  stderr = "truss: can't solve this accurately: it's almost a mechanism, or its stiffnesses differ "
+    + "too widely\n"
+  with_tool(() => {
+    expect run_command("", input: input) == CommandResult { exit_code: 4, stderr }
   })
 }
 

@@ -1,7 +1,40 @@
 // Words the results for the builder.
 import unicode
+import ./results { MemberResult }
 import ./solve { Mechanism, MovingJoint }
-import ./truss { Truss }
+import ./truss { Truss, Vector }
+
+pub fn findings(truss: Truss, results: [MemberResult], movements: [Vector]) -> Text {
+  "{member_table(results)}\n{movement_table(truss, movements)}"
+}
+
+fn member_table(results: [MemberResult]) -> Text {
+  heading: List<Text> = ["member", "kind", "state", "force kN"]
+  unicode.format_table([heading] + results.map(member_row), [:left, :left, :left, :right])
+}
+
+fn member_row(row: MemberResult) -> List<Text> {
+  [row.member.name, row.member.kind.name, row.state.name, force_text(row.force)]
+}
+
+// The state says which way a force acts, so it has no sign.
+fn force_text(force: F64) -> Text {
+  if 0.0 < force.abs() < 0.0005 { "<0.001" } else { force.abs().to_fixed(3) }
+}
+
+fn movement_table(truss: Truss, movements: [Vector]) -> Text {
+  var rows: List<List<Text>> = [["joint", "right mm", "up mm"]]
+  for index, joint in truss.joints {
+    rows.push([joint.name, in_millimeters(movements[index].x), in_millimeters(movements[index].y)])
+  }
+
+  unicode.format_table(rows, [:left, :right, :right])
+}
+
+fn in_millimeters(meters: F64) -> Text {
+  text = (meters * 1000.0).to_fixed(3)
+  if text == "-0.000" { "0.000" } else { text }
+}
 
 pub fn refusal(truss: Truss, mechanism: Mechanism) -> Text {
   var rows: List<List<Text>> = [["joint", "free to move"]]

@@ -1,14 +1,17 @@
-// Decides whether a truss stands.
-import ./frame { Frame, least_motion }
-import ./truss { Truss, Vector }
+// Decides whether a truss stands, and finds its forces if it does.
+import ./balance { is_sound }
+import ./frame { Frame, Imprecise, least_motion }
+import ./truss { Response, Truss, Vector }
 
 pub data MovingJoint { joint: Size, in_x: Bool, in_y: Bool }
 
 pub data Mechanism { joints: List<MovingJoint> }
 
-pub type Outcome = stands | mechanism(Mechanism)
+pub type Outcome = stands(Response) | mechanism(Mechanism)
 
 pub fn solve(truss: Truss) -> Outcome {
+  claim if succeeds and result is :stands(response) { is_sound(truss, response) }
+
   var frame = Frame(truss), motions = List<List<Vector>>()
 
   // Each motion is held once it's found, so that the next search finds another.
@@ -22,7 +25,9 @@ pub fn solve(truss: Truss) -> Outcome {
     return :mechanism(Mechanism { joints: moving_joints(truss, motions) })
   }
 
-  :stands
+  response = frame.carry(all_in_place, truss.joints.map(joint => joint.load))
+  if not is_sound(truss, response) { fail Imprecise {} }
+  :stands(response)
 }
 
 fn moving_joints(truss: Truss, motions: [List<Vector>]) -> List<MovingJoint> {

@@ -12,6 +12,11 @@ fn moving(truss: Truss) -> Text? {
   names.join(" ")
 }
 
+fn forces(truss: Truss) -> List<F64> {
+  :stands(response) = solve(truss) else panic("the truss should stand")
+  response.forces.map(force => force.round_to(6))
+}
+
 test "a panel sways unless it has a diagonal" {
   expect moving(sketch(panel)) == "C:x D:x"
   expect moving(sketch(panel + "bar AC A C s")) is none
@@ -46,4 +51,28 @@ test "a long girder stands, and folds if one diagonal is moved to another panel"
   expect moving(girder(500, i => rising("bar", i))) is none
   folding = girder(500, i => if i == 200 { "bar extra t7 b8 s" } else { rising("bar", i) })
   expect solve(folding) is :mechanism(mechanism) and mechanism.joints.size == 1000
+}
+
+test "a braced panel has the forces that statics gives" {
+  expect forces(sketch(panel + "bar AC A C s; load D 8 0")) == [0.0, -6.0, -8.0, 10.0]
+}
+
+test "members side by side share a load by their stiffness" {
+  truss = sketch("""
+    section triple steel custom 1500 1; joint A 0 0; joint B 2 0; support A pin; support B roller
+    bar thin A B s; bar thick B A triple; load B 8 0
+    """)
+  expect forces(truss) == [2.0, 6.0]
+}
+
+test "a load on a support goes through no member" {
+  expect forces(sketch(panel + "bar AC A C s; load A 5 5")) == [0.0, 0.0, 0.0, 0.0]
+  expect forces(sketch("joint A 0 0; joint B 1 0; support A pin; support B pin; bar a A B s"))
+    == [0.0]
+}
+
+test "a long girder's chord carries the bending moment" {
+  truss = girder(1000, i => rising("bar", i))
+  expect truss.members.find_where(member => member.name == "bottom499") is some(middle)
+    and forces(truss)[middle] == 1000.0 * 1000.0 / 8.0
 }

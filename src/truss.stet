@@ -35,3 +35,22 @@ pub data Truss { joints: List<Joint>, members: List<Member> }
 pub fn Truss.span(self, member: Member) -> Vector {
   @joints[member.to].at - @joints[member.from].at
 }
+
+pub fn Truss.direction(self, member: Member) -> Vector {
+  span = @span(member)
+  span.scale(1.0 / span.length())
+}
+
+// In kN for each m of stretch.
+pub fn Truss.stiffness(self, member: Member) -> F64 {
+  member.section.material.modulus * member.section.area / @span(member).length()
+}
+
+// A movement for each joint, and a force for each member, which is positive if it pulls.
+pub data Response { movements: List<Vector>, forces: List<F64> }
+
+pub fn largest_magnitude(values: [F64]) -> F64 {
+  var largest = 0.0
+  for value in values { largest = max(largest, value.abs()) }
+  largest
+}

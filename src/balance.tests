@@ -1,0 +1,24 @@
+import vectors { vec2 }
+import ./samples { sketch }
+
+// B is held between two walls by members of 100,000 kN/m each, and pushed with 10 kN.
+fn between_walls(right_kind: Str) -> Truss {
+  sketch("""
+    joint A 0 0; joint B 1 0; joint C 2 0; support A pin; support B roller; support C pin
+    load B 10 -7; bar left A B s; {right_kind} right B C s
+    """)
+}
+
+fn answer(movement: F64, take forces: List<F64>) -> Response {
+  Response { movements: [vec2(0.0, 0.0), vec2(movement, 0.0), vec2(0.0, 0.0)], forces }
+}
+
+test "the check accepts the right answer, and no other" {
+  truss = between_walls("bar")
+  expect is_sound(truss, answer(5e-5, [5.0, -5.0]))
+  expect not is_sound(truss, answer(6e-5, [6.0, -6.0]))  // It fits, but doesn't balance.
+  expect not is_sound(truss, answer(5e-5, [6.0, -4.0]))  // It balances, but doesn't fit.
+  expect not is_sound(truss, answer(5e-5, [5.0]))
+  expect not is_sound(truss, answer(5e-5, [5.0, F64.nan()]))
+  expect not is_sound(truss, answer(5e-5, [5.0, F64.infinity()]))
+}
