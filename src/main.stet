@@ -18,6 +18,7 @@ Options is cli.Cli { file as "FILE" }
 
 table Exit    | code: u8 {
   holds       | 0
+  unsafe      | 1
   bad_input   | 2
   mechanism   | 3
   imprecise   | 4
@@ -49,7 +50,11 @@ fn main() -> u8 {
   (text, exit) = match outcome {
     :stands(response) => {
       members = results.member_results(truss, response.forces)
-      (report.findings(truss, members, response.movements), Exit.holds)
+      is_overloaded = members.any(row => row.is_overloaded())
+      (
+        report.findings(truss, members, response.movements),
+        if is_overloaded { Exit.unsafe } else { Exit.holds },
+      )
     }
     :mechanism(mechanism) => (report.refusal(truss, mechanism), Exit.mechanism)
   }

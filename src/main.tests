@@ -21,20 +21,39 @@ fn with_tool(scene: fn()) {
   scenarios.run(main, autostart: false, files: [("gable", gable)], scene)
 }
 
-test "prints each member's force and each joint's movement" with scenarios {
+test "prints each member's force and margin, and each joint's movement" with scenarios {
   stdout = """
-    member  kind  state    force kN
-    left    bar   pushing    10.000
-    right   bar   pushing    10.000
-    base    bar   pulling     8.000
+    member  kind  state    force kN  margin  against
+    left    bar   pushing    10.000    1.57  buckling
+    right   bar   pushing    10.000    1.57  buckling
+    base    bar   pulling     8.000   15.62  yielding
 
     joint  right mm   up mm
     A         0.000   0.000
     B         0.640   0.000
     C         0.320  -1.260
 
+    HOLDS: the least margin is 1.57, in left.
+
     """
   with_tool(() => { expect run_command("gable") == CommandResult { stdout } })
+}
+
+test "an overloaded member is marked, and exits with 1" with scenarios {
+  with_tool(() => {
+    run = run_command("", input: gable + "load C -12 0")
+    expect run.exit_code == 1
+    expect run.stdout.contains("\nleft    bar   pushing    17.500    0.90  buckling  OVERLOADED\n")
+    expect run.stdout.ends_with("\nFAILS: overloaded members: left.\n")
+  })
+}
+
+test "with no load, every member is idle" with scenarios {
+  with_tool(() => {
+    run = run_command("", input: gable + "load C 0 12")
+    expect run.exit_code == 0 and run.stdout.count("idle") == 3
+    expect run.stdout.ends_with("\nHOLDS: no member carries a force.\n")
+  })
 }
 
 test "reads a file or standard input" with scenarios {

@@ -1,20 +1,52 @@
 // Words the results for the builder.
+import printf
 import unicode
 import ./results { MemberResult }
 import ./solve { Mechanism, MovingJoint }
 import ./truss { Truss, Vector }
 
 pub fn findings(truss: Truss, results: [MemberResult], movements: [Vector]) -> Text {
-  "{member_table(results)}\n{movement_table(truss, movements)}"
+  "{member_table(results)}\n{movement_table(truss, movements)}\n{verdict(results)}"
 }
 
+fn verdict(results: [MemberResult]) -> Text {
+  overloaded = results.filter(row => row.is_overloaded()).map(row => row.member.name)
+  if not overloaded.is_empty() { return "FAILS: overloaded members: {names(overloaded)}.\n" }
+
+  margins = results.filter_map(row => row.margin.map(margin => (margin.factor, row.member.name)))
+  (factor, name) = margins.min_by(pair => pair.0) else return "HOLDS: no member carries a force.\n"
+  "HOLDS: the least margin is {factor_text(factor)}, in {names([name])}.\n"
+}
+
+fn names(list: [Text]) -> Text { printf.replace_control_chars(list.join(", ")) }
+
 fn member_table(results: [MemberResult]) -> Text {
-  heading: List<Text> = ["member", "kind", "state", "force kN"]
-  unicode.format_table([heading] + results.map(member_row), [:left, :left, :left, :right])
+  heading: List<Text> = ["member", "kind", "state", "force kN", "margin", "against"]
+  unicode.format_table([heading] + results.map(member_row), [:left, :left, :left, :right, :right])
 }
 
 fn member_row(row: MemberResult) -> List<Text> {
-  [row.member.name, row.member.kind.name, row.state.name, force_text(row.force)]
+  var cells: List<Text> = [
+    row.member.name,
+    row.member.kind.name,
+    row.state.name,
+    force_text(row.force),
+  ]
+  if row.margin is some(margin) {
+    cells.append([factor_text(margin.factor), margin.against.name])
+  }
+
+  if row.is_overloaded() { cells.push("OVERLOADED") }
+  cells
+}
+
+// Rounds down, so that a margin never looks better than it is. Dropping digits from a longer form
+// keeps a float that's a hair under 2.5 from reading as 2.49.
+fn factor_text(factor: F64) -> Text {
+  if factor > 999.0 { return ">999" }
+  if 0.99 < factor < 1.0 { return "0.99" }
+  digits = factor.to_fixed(9)
+  digits[..digits.size - 7]
 }
 
 // The state says which way a force acts, so it has no sign.

@@ -1,17 +1,54 @@
 // What a member's force means for it.
+import math { pi }
 import ./truss { Member, Truss }
 
 pub type State = pulling | pushing | idle
 
-pub data MemberResult { member: Member, force: F64, state: State }
+pub type FailureMode = yielding | buckling
+
+// `factor` is the force at which the member fails, divided by the force that it carries.
+pub data Margin { factor: F64, against: FailureMode }
+
+// An idle member has no margin.
+pub data MemberResult { member: Member, force: F64, state: State, margin: Margin? }
+
+pub fn MemberResult.is_overloaded(self) -> Bool { @margin is some(margin) and margin.factor < 1.0 }
 
 pub fn member_results(truss: Truss, forces: [F64]) -> List<MemberResult> {
   require forces.size == truss.members.size
 
-  List.filled_by(forces.size, index => assess(truss.members[index], forces[index]))
+  // Every member appears once, in the order of the file, with its own force.
+  claim result.size == truss.members.size
+  claim every index, row in result {
+    identical(row.member, truss.members[index]) and identical(row.force, forces[index])
+  }
+
+  claim every row in result {
+    (row.state == :pulling) == (row.force > 0.0) and (row.state == :pushing) == (row.force < 0.0)
+  }
+
+  List.filled_by(forces.size, index => {
+    member = truss.members[index]
+    assess(member, truss.span(member).length(), forces[index])
+  })
 }
 
-fn assess(member: Member, force: F64) -> MemberResult {
+fn assess(member: Member, length: F64, force: F64) -> MemberResult {
   state: State = if force > 0.0 { :pulling } else if force < 0.0 { :pushing } else { :idle }
-  MemberResult { member, force, state }
+  section = member.section
+  yield_force = section.material.yield_stress * section.area
+
+  // Euler's load, for a straight strut that's pinned at both ends.
+  buckling_force = pi * pi * section.material.modulus * section.inertia / (length * length)
+
+  margin: Margin? = match state {
+    :idle => none
+    :pushing if buckling_force < yield_force => Margin {
+      factor: buckling_force / force.abs(),
+      against: :buckling,
+    }
+    :pushing | :pulling => Margin { factor: yield_force / force.abs(), against: :yielding }
+  }
+
+  MemberResult { member, force, state, margin }
 }

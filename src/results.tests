@@ -1,0 +1,36 @@
+import ./samples { sketch }
+
+// It yields at 125 kN, and buckles at 394.8 kN divided by the square of its length.
+fn strut(length: F64, force: F64) -> MemberResult {
+  member_results(sketch("joint A 0 0; joint B 0 {length}; bar a A B s"), [force])[0]
+}
+
+test "the margin is against whichever failure comes first" {
+  (length, force, factor, against) = each(
+    (4.0, 50.0, 2.5, FailureMode.yielding),
+    (4.0, -10.0, 2.4674, FailureMode.buckling),
+    (1.0, -50.0, 2.5, FailureMode.yielding),
+  )
+  expect strut(length, force).margin is some(margin)
+    and margin.factor.is_near(factor, 1e-4)
+    and margin.against == against
+}
+
+test "an idle member has no margin, and isn't overloaded" {
+  row = strut(4.0, 0.0)
+  expect row.state == :idle and row.margin is none and not row.is_overloaded()
+}
+
+type Centimeters = Int where 1 <= it <= 1000
+type Kilonewtons = Int where -300 <= it <= 300
+
+test "a member is overloaded just when its stress is past yield or Euler's stress" (
+  length: Centimeters,
+  force: Kilonewtons,
+) {
+  // In N and mm, where the section's radius of gyration is 20.
+  stress = F64(force) * 1000.0 / 500.0
+  slenderness = F64(length) * 10.0 / 20.0
+  breaks = stress.abs() > 250.0 or -stress > 9.869604401 * 200_000.0 / (slenderness * slenderness)
+  expect strut(F64(length) / 100.0, F64(force)).is_overloaded() == breaks
+}
