@@ -6,13 +6,18 @@ import ./truss { Response, Truss, largest_magnitude }
 const tolerance = 1e-6
 
 pub fn is_sound(truss: Truss, response: Response) -> Bool {
-  claim if result { response.forces.size == truss.members.size }
+  claim if result { no_tie_pushes(truss, response.forces) }
 
-  if response.forces.size != truss.members.size { return false }
   allowed = tolerance * largest_magnitude(response.forces)
   allowed.is_finite()
+    and no_tie_pushes(truss, response.forces)
     and balances(truss, response, allowed)
     and fits_stretches(truss, response, allowed)
+}
+
+pub fn no_tie_pushes(truss: Truss, forces: [F64]) -> Bool {
+  forces.size == truss.members.size
+    and every index, member in truss.members { member.kind != :tie or forces[index] >= 0.0 }
 }
 
 // At each joint, the members and the load cancel out, except in a direction that a support holds.
@@ -30,12 +35,14 @@ fn balances(truss: Truss, response: Response, allowed: F64) -> Bool {
   }
 }
 
-// Each force is what the movement of the member's ends gives it, by Hooke's law.
+// Each force is what the movement of the member's ends gives it, by Hooke's law. A tie whose ends
+// come closer carries nothing.
 fn fits_stretches(truss: Truss, response: Response, allowed: F64) -> Bool {
   for index, member in truss.members {
     apart = response.movements[member.to] - response.movements[member.from]
     elastic = truss.stiffness(member) * truss.direction(member).dot(apart)
-    if not response.forces[index].is_near(elastic, allowed) { return false }
+    expected = if member.kind == :tie { max(elastic, 0.0) } else { elastic }
+    if not response.forces[index].is_near(expected, allowed) { return false }
   }
 
   true

@@ -22,3 +22,15 @@ test "the check accepts the right answer, and no other" {
   expect not is_sound(truss, answer(5e-5, [5.0, F64.nan()]))
   expect not is_sound(truss, answer(5e-5, [5.0, F64.infinity()]))
 }
+
+test "the check wants a shortened tie to carry nothing, and a stretched one to pull" {
+  truss = between_walls("tie")
+  expect is_sound(truss, answer(1e-4, [10.0, 0.0]))
+  expect not is_sound(truss, answer(5e-5, [5.0, -5.0]))
+  expect not is_sound(truss, answer(1e-4, [10.0, -1e-12]))
+
+  var pulled = copy truss
+  pulled.joints[1].load.x = -10.0
+  expect is_sound(pulled, answer(-5e-5, [-5.0, 5.0]))
+  expect not is_sound(pulled, answer(-1e-4, [-10.0, 0.0]))
+}

@@ -78,6 +78,13 @@ test "a mechanism gets its moving joints, and no forces" with scenarios {
   })
 }
 
+test "a refusal names the ties that give way" with scenarios {
+  with_tool(() => {
+    run = run_command("", input: gable.replace("bar base", "tie base") + "load C 0 20")
+    expect run.exit_code == 3 and run.stdout.ends_with("\nTies that go slack as it moves: base.\n")
+  })
+}
+
 test "input that can't be used exits with 2" with scenarios {
   with_tool(() => {
     expect run_command("x")

@@ -74,8 +74,14 @@ pub fn refusal(truss: Truss, mechanism: Mechanism) -> Text {
     rows.push([truss.joints[moving.joint].name, directions(moving)])
   }
 
-  "REFUSED: this is a mechanism. It can move without stretching a member.\n\n"
+  var text = "REFUSED: this is a mechanism. It can move without stretching a member.\n\n"
     + unicode.format_table(rows, [])
+  slack = mechanism.slack_ties.map(tie => truss.members[tie].name)
+  if not slack.is_empty() {
+    text += "\nTies that go slack as it moves: {names(slack)}.\n"
+  }
+
+  text
 }
 
 fn directions(moving: MovingJoint) -> Str {

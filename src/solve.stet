@@ -1,33 +1,41 @@
 // Decides whether a truss stands, and finds its forces if it does.
 import ./balance { is_sound }
 import ./frame { Frame, Imprecise, least_motion }
+import ./ties { Role }
 import ./truss { Response, Truss, Vector }
 
 pub data MovingJoint { joint: Size, in_x: Bool, in_y: Bool }
 
-pub data Mechanism { joints: List<MovingJoint> }
+// `slack_ties` are the ties that give way as it moves.
+pub data Mechanism { joints: List<MovingJoint>, slack_ties: List<Size> }
 
 pub type Outcome = stands(Response) | mechanism(Mechanism)
 
 pub fn solve(truss: Truss) -> Outcome {
   claim if succeeds and result is :stands(response) { is_sound(truss, response) }
 
-  var frame = Frame(truss), motions = List<List<Vector>>()
+  var frame = Frame(truss)
+  roles = truss.members.map(member => if member.kind == :tie { Role.engaged } else { Role.bar })
 
-  // Each motion is held once it's found, so that the next search finds another.
-  all_in_place = truss.members.map(_ => true)
-  while frame.free_motion(all_in_place) is some(motion) {
+  // First come the motions that are free with every tie in place. Each is held once it's found, so
+  // that the next search finds another.
+  var motions = List<List<Vector>>()
+  while frame.free_motion(ties.in_place(roles)) is some(motion) {
     frame.hold(motion)
     motions.push(motion)
   }
 
+  settled = ties.settle(frame, roles, truss.joints.map(joint => joint.load))
+  motions.extend(settled.folds)
   if not motions.is_empty() {
-    return :mechanism(Mechanism { joints: moving_joints(truss, motions) })
+    return :mechanism(Mechanism {
+      joints: moving_joints(truss, motions),
+      slack_ties: ties.members_where(settled.roles, (_, role) => role.has_folded),
+    })
   }
 
-  response = frame.carry(all_in_place, truss.joints.map(joint => joint.load))
-  if not is_sound(truss, response) { fail Imprecise {} }
-  :stands(response)
+  if not is_sound(truss, settled.response) { fail Imprecise {} }
+  :stands(settled.response)
 }
 
 fn moving_joints(truss: Truss, motions: [List<Vector>]) -> List<MovingJoint> {

@@ -76,3 +76,39 @@ test "a long girder's chord carries the bending moment" {
   expect truss.members.find_where(member => member.name == "bottom499") is some(middle)
     and forces(truss)[middle] == 1000.0 * 1000.0 / 8.0
 }
+
+const crossed = panel + "tie AC A C s; tie BD B D s;"
+
+test "of two crossed ties, the one that would push drops out" {
+  expect forces(sketch(crossed + "load D 8 0")) == [0.0, -6.0, -8.0, 10.0, 0.0]
+  expect forces(sketch(crossed + "load C -8 0")) == [-6.0, 0.0, -8.0, 0.0, 10.0]
+}
+
+test "a panel folds if its only tie would have to push" {
+  expect moving(sketch(panel + "tie AC A C s; load D 8 0")) is none
+  expect moving(sketch(panel + "tie AC A C s; load D -8 0")) == "C:x D:x"
+}
+
+test "a tie that was released too early is restored" {
+  // BD is doubled, so the weight makes AC push hardest at first, though it's the tie the wind
+  // needs.
+  truss = sketch(crossed + "tie BD2 B D s; load C 0.8 -100; load D 0 -100")
+  expect forces(truss)[3..] == [1.0, 0.0, 0.0]
+}
+
+test "a weight hangs from two ties, but can't stand on them" {
+  sling = "joint A 0 0; joint B 8 0; joint C 4 -3; support A pin; support B pin; "
+    + "tie a A C s; tie b B C s;"
+  expect forces(sketch(sling + "load C 0 -12")) == [10.0, 10.0]
+  expect moving(sketch(sling + "load C 0 12")) == "C:xy"
+}
+
+test "every part that folds is named, and no part that its load holds taut" {
+  parts = panel + """
+    tie AC A C s; load D 8 0
+    joint E 6 3; support E roller; tie CE C E s; load E -1 0
+    joint F -2 3; support F roller; tie DF D F s; load F 1 0
+    joint G 0 -1; bar AG A G s; load G 1 0
+    """
+  expect moving(sketch(parts)) == "E:x F:x G:x"
+}
