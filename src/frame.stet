@@ -113,6 +113,19 @@ pub fn Frame.carry(self, is_in_place: [Bool], loads: [Vector]) -> Response {
   }
 }
 
+// Returns loads that draw the ends of each of these members together, with 1 kN.
+pub fn Frame.pinch(self, members: [Size]) -> List<Vector> {
+  var loads: List<Vector> = List.filled(@joint_count, Vec2.zero())
+  for member in members { @links[member].pull(edit loads, 1.0) }
+  loads
+}
+
+// Returns true if the member's ends have come closer by more than rounding error.
+pub fn Frame.is_shortened(self, member: Size, response: Response) -> Bool {
+  force_if_rigid = @links[member].stiffness * @stretch(member, response.movements)
+  force_if_rigid < -least_force * largest_magnitude(response.forces)
+}
+
 // Returns the net force on each freedom.
 fn Frame.unbalanced(self, loads: [Vector], forces: [F64]) -> List<F64> {
   var totals = copy loads

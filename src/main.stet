@@ -48,11 +48,11 @@ fn main() -> u8 {
   }
 
   (text, exit) = match outcome {
-    :stands(response) => {
-      members = results.member_results(truss, response.forces)
+    :stands(solution) => {
+      members = results.member_results(truss, solution.response.forces)
       is_overloaded = members.any(row => row.is_overloaded())
       (
-        report.findings(truss, members, response.movements),
+        report.findings(truss, members, solution),
         if is_overloaded { Exit.unsafe } else { Exit.holds },
       )
     }

@@ -78,6 +78,36 @@ test "a mechanism gets its moving joints, and no forces" with scenarios {
   })
 }
 
+test "slack ties and the play that they leave are pointed out" with scenarios {
+  input = """
+    material steel 200 250
+    section s steel custom 500 200000
+    joint A 0 0
+    joint B 1 0
+    joint C 2 0
+    joint D 3 0
+    support A pin
+    support B roller
+    support C roller
+    support D pin
+    tie left A B s
+    bar middle B C s
+    tie right C D s
+    load B -10 0
+    load C 10 0
+    """
+  ending = """
+    Slack ties, which drop out: right.
+    Joints with play until a slack tie catches them: B, C. They're shown at one end of it.
+    HOLDS: the least margin is 12.50, in middle.
+
+    """
+  with_tool(() => {
+    run = run_command("", input: input)
+    expect run.exit_code == 0 and run.stdout.last_bytes(ending.size) == ending
+  })
+}
+
 test "a refusal names the ties that give way" with scenarios {
   with_tool(() => {
     run = run_command("", input: gable.replace("bar base", "tie base") + "load C 0 20")

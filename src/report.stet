@@ -2,11 +2,26 @@
 import printf
 import unicode
 import ./results { MemberResult }
-import ./solve { Mechanism, MovingJoint }
+import ./solve { Mechanism, MovingJoint, Solution }
 import ./truss { Truss, Vector }
 
-pub fn findings(truss: Truss, results: [MemberResult], movements: [Vector]) -> Text {
-  "{member_table(results)}\n{movement_table(truss, movements)}\n{verdict(results)}"
+pub fn findings(truss: Truss, results: [MemberResult], solution: Solution) -> Text {
+  movements = movement_table(truss, solution.response.movements)
+  "{member_table(results)}\n{movements}\n{slack_notes(truss, solution)}{verdict(results)}"
+}
+
+fn slack_notes(truss: Truss, solution: Solution) -> Text {
+  var notes = ""
+  slack = solution.slack_ties.map(tie => truss.members[tie].name)
+  if not slack.is_empty() { notes += "Slack ties, which drop out: {names(slack)}.\n" }
+
+  loose = solution.play.map(moving => truss.joints[moving.joint].name)
+  if not loose.is_empty() {
+    notes += "Joints with play until a slack tie catches them: {names(loose)}. "
+      + "They're shown at one end of it.\n"
+  }
+
+  notes
 }
 
 fn verdict(results: [MemberResult]) -> Text {

@@ -9,10 +9,13 @@ pub data MovingJoint { joint: Size, in_x: Bool, in_y: Bool }
 // `slack_ties` are the ties that give way as it moves.
 pub data Mechanism { joints: List<MovingJoint>, slack_ties: List<Size> }
 
-pub type Outcome = stands(Response) | mechanism(Mechanism)
+// The joints with `play` can shift a little, until a slack tie catches them.
+pub data Solution { response: Response, slack_ties: List<Size>, play: List<MovingJoint> }
+
+pub type Outcome = stands(Solution) | mechanism(Mechanism)
 
 pub fn solve(truss: Truss) -> Outcome {
-  claim if succeeds and result is :stands(response) { is_sound(truss, response) }
+  claim if succeeds and result is :stands(solution) { is_sound(truss, solution.response) }
 
   var frame = Frame(truss)
   roles = truss.members.map(member => if member.kind == :tie { Role.engaged } else { Role.bar })
@@ -26,16 +29,21 @@ pub fn solve(truss: Truss) -> Outcome {
   }
 
   settled = ties.settle(frame, roles, truss.joints.map(joint => joint.load))
-  motions.extend(settled.folds)
+  unresisted = settled.unresisted_folds(frame)
+  motions.extend(settled.folds + unresisted.folds)
   if not motions.is_empty() {
     return :mechanism(Mechanism {
       joints: moving_joints(truss, motions),
-      slack_ties: ties.members_where(settled.roles, (_, role) => role.has_folded),
+      slack_ties: ties.members_where(unresisted.roles, (_, role) => role.has_folded),
     })
   }
 
   if not is_sound(truss, settled.response) { fail Imprecise {} }
-  :stands(settled.response)
+  :stands(Solution {
+    response: settled.response,
+    slack_ties: settled.slack_ties(frame),
+    play: moving_joints(truss, settled.play(frame)),
+  })
 }
 
 fn moving_joints(truss: Truss, motions: [List<Vector>]) -> List<MovingJoint> {

@@ -13,8 +13,8 @@ fn moving(truss: Truss) -> Text? {
 }
 
 fn forces(truss: Truss) -> List<F64> {
-  :stands(response) = solve(truss) else panic("the truss should stand")
-  response.forces.map(force => force.round_to(6))
+  :stands(solution) = solve(truss) else panic("the truss should stand")
+  solution.response.forces.map(force => force.round_to(6))
 }
 
 test "a panel sways unless it has a diagonal" {
@@ -111,4 +111,32 @@ test "every part that folds is named, and no part that its load holds taut" {
     joint G 0 -1; bar AG A G s; load G 1 0
     """
   expect moving(sketch(parts)) == "E:x F:x G:x"
+}
+
+test "a tie that no load holds taut doesn't brace a panel by itself" {
+  expect moving(sketch(panel + "tie AC A C s")) == "C:x D:x"
+  expect moving(sketch(panel + "tie AC A C s; load C 0 -10; load D 0 -10")) == "C:x D:x"
+  expect moving(sketch(panel + "tie AC A C s; tie AC2 A C s")) == "C:x D:x"
+}
+
+test "an unloaded joint needs ties all around it" {
+  two_ties = """
+    joint A -4 3; joint B 4 3; joint C 0 -5; joint O 0 0; support A pin; support B pin; support C pin
+    tie a A O s; tie b B O s
+
+    """
+  expect moving(sketch(two_ties)) == "O:xy"
+  expect moving(sketch(two_ties + "tie c C O s")) is none
+}
+
+test "crossed ties brace a panel even when both are idle" {
+  expect solve(sketch(crossed)) is :stands(unloaded) and unloaded.play.is_empty()
+
+  weighted = sketch(crossed + "load C 0 -10; load D 0 -10")
+  expect forces(weighted) == [-10.0, -10.0, 0.0, 0.0, 0.0]
+  expect solve(weighted) is :stands(solution) and solution.play.map(loose => loose.joint) == [2, 3]
+
+  expect solve(sketch(crossed + "load D 8 0")) is :stands(in_wind)
+    and in_wind.play.is_empty()
+    and in_wind.slack_ties == [4]
 }

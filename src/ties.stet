@@ -35,6 +35,30 @@ pub fn settle(frame: Frame, take roles: List<Role>, loads: [Vector]) -> Settled 
   state
 }
 
+// Finds the folds that the loads neither drive nor resist: those that keep the length of every bar
+// and pulling tie, and stretch no idle tie. Each shortens some idle tie, so pinching all of those
+// drives it, and `settle` can find it.
+pub fn Settled.unresisted_folds(self, frame: Frame) -> Settled {
+  roles = List.filled_by(@roles.size, member => match @roles[member] {
+    :engaged if @response.forces[member] > 0.0 => Role.bar
+    :slack => Role.engaged
+    else => @roles[member]
+  })
+
+  settle(frame, roles, frame.pinch(members_where(roles, (_, role) => role == :engaged)))
+}
+
+// Finds the motions that are free only until a tie's slack is taken up.
+pub fn Settled.play(self, frame: Frame) -> List<List<Vector>> {
+  var without_slack = copy self
+  for tie in @slack_ties(frame) { without_slack.roles[tie] = :gone }
+  without_slack.unresisted_folds(frame).folds
+}
+
+pub fn Settled.slack_ties(self, frame: Frame) -> List<Size> {
+  members_where(@roles, (member, role) => role == :slack and frame.is_shortened(member, @response))
+}
+
 pub fn in_place(roles: [Role]) -> List<Bool> { roles.map(role => role.is_in_place) }
 
 pub fn members_where(roles: [Role], is_wanted: fn(Int, Role) -> Bool) -> List<Size> {
