@@ -17,32 +17,22 @@ pub type Outcome = stands(Solution) | mechanism(Mechanism)
 pub fn solve(truss: Truss) -> Outcome {
   claim if succeeds and result is :stands(solution) { is_sound(truss, solution.response) }
 
-  var frame = Frame(truss)
   roles = truss.members.map(member => if member.kind == :tie { Role.engaged } else { Role.bar })
-
-  // First come the motions that are free with every tie in place. Each is held once it's found, so
-  // that the next search finds another.
-  var motions = List<List<Vector>>()
-  while frame.free_motion(ties.in_place(roles)) is some(motion) {
-    frame.hold(motion)
-    motions.push(motion)
-  }
-
-  settled = ties.settle(frame, roles, truss.joints.map(joint => joint.load))
-  unresisted = settled.unresisted_folds(frame)
-  motions.extend(settled.folds + unresisted.folds)
+  settled = ties.settle(Frame(truss), roles, truss.joints.map(joint => joint.load))
+  unresisted = settled.unresisted_folds()
+  motions = settled.folds + unresisted.folds
   if not motions.is_empty() {
     return :mechanism(Mechanism {
       joints: moving_joints(truss, motions),
-      slack_ties: ties.members_where(unresisted.roles, (_, role) => role.has_folded),
+      slack_ties: unresisted.folded_ties(),
     })
   }
 
   if not is_sound(truss, settled.response) { fail Imprecise {} }
   :stands(Solution {
     response: settled.response,
-    slack_ties: settled.slack_ties(frame),
-    play: moving_joints(truss, settled.play(frame)),
+    slack_ties: settled.slack_ties(),
+    play: moving_joints(truss, settled.play()),
   })
 }
 

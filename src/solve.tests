@@ -140,3 +140,12 @@ test "crossed ties brace a panel even when both are idle" {
     and in_wind.play.is_empty()
     and in_wind.slack_ties == [4]
 }
+
+test "a tie that has folded passes no load on to the rest" {
+  // E is driven toward D. That doesn't push on D, so nothing holds D's own tie taut.
+  truss = sketch("""
+    joint A 1 0; joint D 0 0; joint E 2 0; support A pin; support D roller; support E roller
+    tie AD A D s; tie DE D E s; load E -1 0
+    """)
+  expect moving(truss) == "D:x E:x"
+}
