@@ -48,13 +48,19 @@ pub fn settle(take frame: Frame, take roles: List<Role>, loads: [Vector]) -> Set
 // and pulling tie, and stretch no idle tie. Each shortens some idle tie, so pinching all of those
 // drives it, and `settle` can find it.
 pub fn Settled.unresisted_folds(self) -> Settled {
-  roles = List.filled_by(@roles.size, member => match @roles[member] {
-    :engaged if @response.forces[member] > 0.0 => Role.bar
-    :slack => Role.engaged
-    else => @roles[member]
-  })
+  var state = Settled { ..self, folds: [] }
+  for member, force in @response.forces {
+    if force > 0.0 { state.roles[member] = :bar }
+  }
 
-  settle(@frame, roles, @frame.pinch(members_where(roles, (_, role) => role == :engaged)))
+  // Pinching a tie that has folded can resist another fold, so this repeats without it.
+  loop {
+    roles = state.roles.map(role => if role == :slack { Role.engaged } else { role })
+    pinch = state.frame.pinch(members_where(roles, (_, role) => role == :engaged))
+    pinched = settle(copy state.frame, roles, pinch)
+    if pinched.folds.is_empty() { return state }
+    state = Settled { ..pinched, folds: state.folds + pinched.folds }
+  }
 }
 
 // Finds the motions that are free only until a tie's slack is taken up.
