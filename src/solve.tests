@@ -1,3 +1,4 @@
+import random
 import ./samples { girder, panel, rising, sketch }
 
 // Names each joint that moves, with its directions, or returns none if the truss stands.
@@ -148,4 +149,49 @@ test "a tie that has folded passes no load on to the rest" {
     tie AD A D s; tie DE D E s; load E -1 0
     """)
   expect moving(truss) == "D:x E:x"
+}
+
+// A wall of 6 by 4 panels with some diagonals left out, as a list of statements.
+fn random_wall(edit rng: random.Rng) -> List<Text> {
+  var lines: List<Text> = ["section thin steel rod 6", "support j0_0 pin", "support j6_0 roller"]
+  tie_share = rng.float()
+  for x in 0..=6 {
+    for y in 0..=4 {
+      lines.push("joint j{x}_{y} {x}.1 {y}.7")
+      if rng.chance(0.3) {
+        lines.push("load j{x}_{y} {rng.between(-1, 1)} {rng.between(-9, 0)}")
+      }
+
+      if x < 6 { lines.push("bar h{x}_{y} j{x}_{y} j{x + 1}_{y} s") }
+      if y < 4 { lines.push("bar v{x}_{y} j{x}_{y} j{x}_{y + 1} s") }
+      if x == 6 or y == 4 { continue }
+      for (left, right) in [(y, y + 1), (y + 1, y)] {
+        if rng.chance(tie_share) {
+          lines.push("tie d{x}_{left}_{right} j{x}_{left} j{x + 1}_{right} thin")
+        }
+      }
+    }
+  }
+
+  lines
+}
+
+fn forces_by_name(lines: [Text]) -> List<(Text, F64)>? {
+  truss = sketch(lines.join("\n"))
+  :stands(solution) = solve(truss) else return none
+  List
+    .filled_by(truss.members.size, at => (truss.members[at].name, solution.response.forces[at]))
+    .sorted_by(pair => pair.0)
+}
+
+test "many ties settle, to an answer that doesn't depend on the order of the file" (seed: u32) {
+  set_time_limit(120s)
+  var rng = random.new(seed), lines = random_wall(edit rng)
+  first = forces_by_name(lines)
+  rng.shuffle(edit lines)
+  second = forces_by_name(lines)
+  expect (first is none) == (second is none)
+  if first is some(a) and second is some(b) {
+    expect every at in 0..a.size { a[at].1.is_near(b[at].1, 1e-6) }
+  }
 }

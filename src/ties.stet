@@ -33,15 +33,14 @@ pub fn settle(take frame: Frame, take roles: List<Role>, loads: [Vector]) -> Set
   }
 
   var state = Settled { response: frame.carry(in_place(roles), loads), frame, roles, folds }
-  var seen = Set<List<Role>>()
-  while state.pushing_ties().first() is some(tie) {
+  var seen = Set<List<Role>>(), batch = 1
+  loop {
+    pushing = state.pushing_ties()
+    if pushing.is_empty() { return state }
     if not seen.add(state.roles) { fail Imprecise {} }  // Only rounding can bring a state back.
-    state.roles[tie] = :slack
-    if state.frame.free_motion(in_place(state.roles)) is some(motion) { state.fold(tie, motion) }
+    batch = 2 * state.release(pushing.first_items(batch))
     state.rebalance(loads)
   }
-
-  state
 }
 
 // Finds the folds that the loads neither drive nor resist: those that keep the length of every bar
@@ -65,8 +64,10 @@ pub fn Settled.unresisted_folds(self) -> Settled {
 
 // Finds the motions that are free only until a tie's slack is taken up.
 pub fn Settled.play(self) -> List<List<Vector>> {
+  slack = @slack_ties()
+  if slack.is_empty() { return [] }
   var without_slack = copy self
-  for tie in @slack_ties() { without_slack.roles[tie] = :gone }
+  for tie in slack { without_slack.roles[tie] = :gone }
   without_slack.unresisted_folds().folds
 }
 
@@ -81,6 +82,20 @@ fn Settled.pushing_ties(self) -> List<Size> {
   forces = @response.forces
   members_where(@roles, (member, role) => role == :engaged and forces[member] < 0.0)
     .sorted_by(tie => forces[tie])
+}
+
+// Releases the first of these ties, and others too if the frame stays rigid without them, which
+// saves many solves in a large truss. Returns how many it released.
+fn Settled.release(edit self, pushing: [Size]) -> Int {
+  for tie in pushing { @roles[tie] = :slack }
+  motion = @frame.free_motion(in_place(@roles)) else return pushing.size
+  if pushing is [tie] {
+    @fold(tie, motion)
+    return 1
+  }
+
+  for tie in pushing { @roles[tie] = :engaged }
+  @release(pushing[..pushing.size / 2])
 }
 
 // Releasing the tie has freed this motion. The joints follow it until a slack tie catches them, or
