@@ -50,11 +50,9 @@ fn main() -> u8 {
   (text, exit) = match outcome {
     :stands(solution) => {
       members = results.member_results(truss, solution.response.forces)
-      is_overloaded = members.any(row => row.is_overloaded())
-      (
-        report.findings(truss, members, solution),
-        if is_overloaded { Exit.unsafe } else { Exit.holds },
-      )
+      verdict = results.verdict(truss, members, solution.response.movements)
+      exit: Exit = if verdict is :holds { :holds } else { :unsafe }
+      (report.findings(truss, members, solution, verdict), exit)
     }
     :mechanism(mechanism) => (report.refusal(truss, mechanism), Exit.mechanism)
   }

@@ -48,6 +48,16 @@ test "an overloaded member is marked, and exits with 1" with scenarios {
   })
 }
 
+test "a joint that's only in line to the millimeter isn't passed" with scenarios {
+  // D is meant to lie on the left rafter. No member is overloaded, but nothing really holds D.
+  input = gable + "joint D 1.333 1\nbar low A D tube\nbar high D C tube"
+  with_tool(() => {
+    run = run_command("", input: input)
+    expect run.exit_code == 1 and not run.stdout.contains("OVERLOADED")
+    expect run.stdout.ends_with("almost a mechanism. Members that turn: low, high.\n")
+  })
+}
+
 test "with no load, every member is idle" with scenarios {
   with_tool(() => {
     run = run_command("", input: gable + "load C 0 12")

@@ -1,13 +1,18 @@
 // Words the results for the builder.
 import printf
 import unicode
-import ./results { MemberResult }
+import ./results { MemberResult, Verdict }
 import ./solve { Mechanism, MovingJoint, Solution }
 import ./truss { Truss, Vector }
 
-pub fn findings(truss: Truss, results: [MemberResult], solution: Solution) -> Text {
+pub fn findings(
+  truss: Truss,
+  results: [MemberResult],
+  solution: Solution,
+  verdict: Verdict,
+) -> Text {
   movements = movement_table(truss, solution.response.movements)
-  "{member_table(results)}\n{movements}\n{slack_notes(truss, solution)}{verdict(results)}"
+  "{member_table(results)}\n{movements}\n{slack_notes(truss, solution)}{conclusion(results, verdict)}"
 }
 
 fn slack_notes(truss: Truss, solution: Solution) -> Text {
@@ -24,13 +29,20 @@ fn slack_notes(truss: Truss, solution: Solution) -> Text {
   notes
 }
 
-fn verdict(results: [MemberResult]) -> Text {
-  overloaded = results.filter(row => row.is_overloaded()).map(row => row.member.name)
-  if not overloaded.is_empty() { return "FAILS: overloaded members: {names(overloaded)}.\n" }
+fn conclusion(results: [MemberResult], verdict: Verdict) -> Text {
+  match verdict {
+    :holds => "HOLDS: {least_margin(results)}.\n"
+    :overloaded(members) => "FAILS: overloaded members: {names(members)}.\n"
+    :moves_too_far(members) =>
+      "FAILS: it moves too far for these figures to be trusted, and may be "
+        + "almost a mechanism. Members that turn: {names(members)}.\n"
+  }
+}
 
+fn least_margin(results: [MemberResult]) -> Text {
   margins = results.filter_map(row => row.margin.map(margin => (margin.factor, row.member.name)))
-  (factor, name) = margins.min_by(pair => pair.0) else return "HOLDS: no member carries a force.\n"
-  "HOLDS: the least margin is {factor_text(factor)}, in {names([name])}.\n"
+  (factor, name) = margins.min_by(pair => pair.0) else return "no member carries a force"
+  "the least margin is {factor_text(factor)}, in {names([name])}"
 }
 
 fn names(list: [Text]) -> Text { printf.replace_control_chars(list.join(", ")) }

@@ -1,6 +1,10 @@
 // What a member's force means for it.
 import math { pi }
-import ./truss { Member, Truss }
+import ./truss { Member, Truss, Vector }
+
+// In radians. Past this, a member's direction is too far from the drawing for the forces to be
+// right.
+const largest_turn = 0.05
 
 pub type State = pulling | pushing | idle
 
@@ -13,6 +17,27 @@ pub data Margin { factor: F64, against: FailureMode }
 pub data MemberResult { member: Member, force: F64, state: State, margin: Margin? }
 
 pub fn MemberResult.is_overloaded(self) -> Bool { @margin is some(margin) and margin.factor < 1.0 }
+
+pub type Verdict = holds | overloaded(names: List<Text>) | moves_too_far(names: List<Text>)
+
+pub fn verdict(truss: Truss, results: [MemberResult], movements: [Vector]) -> Verdict {
+  claim if result is :holds {
+    every row in results { not row.is_overloaded() }
+  }
+
+  // This comes first, because the margins mean little once the shape has changed.
+  turned = truss.members.filter(member => turn(truss, member, movements).abs() > largest_turn)
+  if not turned.is_empty() { return :moves_too_far(turned.map(member => member.name)) }
+
+  overloaded = results.filter(row => row.is_overloaded())
+  if not overloaded.is_empty() { return :overloaded(overloaded.map(row => row.member.name)) }
+  :holds
+}
+
+fn turn(truss: Truss, member: Member, movements: [Vector]) -> F64 {
+  span = truss.span(member)
+  span.cross(movements[member.to] - movements[member.from]) / span.length_squared()
+}
 
 pub fn member_results(truss: Truss, forces: [F64]) -> List<MemberResult> {
   require forces.size == truss.members.size
