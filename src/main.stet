@@ -4,10 +4,9 @@
 import cli
 import io
 import system
+import ./check { check_truss }
 import ./parse
 import ./report
-import ./results
-import ./solve { solve }
 
 // Checks a pin-jointed plane truss.
 data Options {
@@ -40,21 +39,19 @@ fn main() -> u8 {
     return stop(:bad_input, "{place}{mistake.message}")
   }
 
-  outcome = solve(truss) catch _ {
+  checked = check_truss(truss) catch _ {
     return stop(
       :imprecise,
       "can't solve this accurately: it's almost a mechanism, or its stiffnesses differ too widely",
     )
   }
 
-  (text, exit) = match outcome {
-    :stands(solution) => {
-      members = results.member_results(truss, solution.response.forces)
-      verdict = results.verdict(truss, members, solution.response.movements)
-      exit: Exit = if verdict is :holds { :holds } else { :unsafe }
-      (report.findings(truss, members, solution, verdict), exit)
-    }
-    :mechanism(mechanism) => (report.refusal(truss, mechanism), Exit.mechanism)
+  (text, exit) = match checked {
+    :solved(findings) => (
+      report.answer(truss, findings),
+      if findings.verdict is :holds { Exit.holds } else { Exit.unsafe },
+    )
+    :refused(mechanism) => (report.refusal(truss, mechanism), Exit.mechanism)
   }
 
   io.with_stdout(add => add(text)) catch e {

@@ -1,18 +1,17 @@
 // Words the results for the builder.
 import printf
 import unicode
+import ./check { Findings }
 import ./results { MemberResult, Verdict }
 import ./solve { Mechanism, MovingJoint, Solution }
 import ./truss { Truss, Vector }
 
-pub fn findings(
-  truss: Truss,
-  results: [MemberResult],
-  solution: Solution,
-  verdict: Verdict,
-) -> Text {
-  movements = movement_table(truss, solution.response.movements)
-  "{member_table(results)}\n{movements}\n{slack_notes(truss, solution)}{conclusion(results, verdict)}"
+pub fn answer(truss: Truss, findings: Findings) -> Text {
+  [
+    member_table(findings.members),
+    movement_table(truss, findings.solution.response.movements),
+    slack_notes(truss, findings.solution) + conclusion(findings.members, findings.verdict),
+  ].join("\n")
 }
 
 fn slack_notes(truss: Truss, solution: Solution) -> Text {
@@ -53,6 +52,8 @@ fn member_table(results: [MemberResult]) -> Text {
 }
 
 fn member_row(row: MemberResult) -> List<Text> {
+  claim result.size >= 3 and result[0] == row.member.name and result[2] == row.state.name
+
   var cells: List<Text> = [
     row.member.name,
     row.member.kind.name,

@@ -52,6 +52,8 @@ pub fn member_results(truss: Truss, forces: [F64]) -> List<MemberResult> {
     (row.state == :pulling) == (row.force > 0.0) and (row.state == :pushing) == (row.force < 0.0)
   }
 
+  claim every row in result { (row.margin is none) == (row.state == :idle) }
+
   List.filled_by(forces.size, index => {
     member = truss.members[index]
     assess(member, truss.span(member).length(), forces[index])

@@ -1,0 +1,43 @@
+// The whole check of a truss, with the promises that its results keep.
+import ./balance { is_sound }
+import ./results { MemberResult, Verdict }
+import ./solve { Mechanism, Solution, solve }
+import ./truss { Truss }
+
+pub data Findings { members: List<MemberResult>, solution: Solution, verdict: Verdict }
+
+// A refusal has nowhere to hold a force.
+pub type Checked = solved(Findings) | refused(Mechanism)
+
+pub fn check_truss(truss: Truss) -> Checked {
+  claim if succeeds and result is :solved(findings) {
+    // Every member appears exactly once, with a force that has passed the check against statics.
+    findings.members.size == truss.members.size
+      and is_sound(truss, findings.solution.response)
+      and every index, row in findings.members {
+        identical(row.member, truss.members[index])
+          and identical(row.force, findings.solution.response.forces[index])
+      }
+  }
+
+  // A tie is never reported as pushing.
+  claim if succeeds and result is :solved(findings) {
+    every row in findings.members { row.member.kind != :tie or row.state != :pushing }
+  }
+
+  // A truss never holds while a member's margin is below 1, or a loaded member has none.
+  claim if succeeds and result is :solved(findings) and findings.verdict is :holds {
+    every row in findings.members {
+      if row.margin is some(margin) { not margin.factor < 1.0 } else { row.state == :idle }
+    }
+  }
+
+  match solve(truss) {
+    :mechanism(mechanism) => :refused(mechanism)
+    :stands(solution) => {
+      members = results.member_results(truss, solution.response.forces)
+      verdict = results.verdict(truss, members, solution.response.movements)
+      :solved(Findings { members, solution, verdict })
+    }
+  }
+}
