@@ -95,14 +95,16 @@ pub fn Frame.carry(self, is_in_place: [Bool], loads: [Vector]) -> Response {
 
   // Each pass solves for what the last left unbalanced. It corrects the forces directly, because
   // the movements of a flexible truss are too large to hold the last digits of a stretch.
-  var unbalanced = @unbalanced(loads, forces)
+  // Near a mechanism, the first pass can leave more than the loads, so it's never the last.
+  var unbalanced = @unbalanced(loads, forces), before = F64.infinity()
   loop {
-    before = largest_magnitude(unbalanced)
     step = @by_joint(factor.solve(unbalanced))
     for joint in 0..@joint_count { movements[joint] += step[joint] }
     for member in 0..@links.size { forces[member] += stiffness[member] * @stretch(member, step) }
     unbalanced = @unbalanced(loads, forces)
-    if not largest_magnitude(unbalanced) < before / 2.0 { break }
+    left = largest_magnitude(unbalanced)
+    if not left < before / 2.0 { break }
+    before = left
   }
 
   noise = least_force * largest_magnitude(forces)

@@ -1,4 +1,5 @@
 import random
+import ./parse
 import ./samples { girder, panel, rising, sketch }
 
 // Names each joint that moves, with its directions, or returns none if the truss stands.
@@ -194,4 +195,10 @@ test "many ties settle, to an answer that doesn't depend on the order of the fil
   if first is some(a) and second is some(b) {
     expect every at in 0..a.size { a[at].1.is_near(b[at].1, 1e-6) }
   }
+}
+
+const nearly_square: [u8] = embed "../test/nearly_square.truss"
+
+test "a truss is solved though it's almost a mechanism on the way" {
+  expect solve(parse.read_truss(nearly_square)) is :stands(_)
 }
