@@ -18,6 +18,23 @@ expect_text() {
   grep -qF -- "$2" "$1" || { echo "expected '$2' in $1, but got: $(cat "$1")"; exit 1; }
 }
 
+examples=$(dirname "$0")/../examples
+
+expect_exit 0 "$PROGRAM" "$examples/roof.truss"
+expect_text out 'king-post    tie   pulling     8.000    3.32  yielding'
+
+expect_exit 0 "$PROGRAM" "$examples/footbridge.truss"
+expect_text out 'BF      tie   pulling     7.211    6.55  yielding'
+expect_text out 'Slack ties, which drop out: CE.'
+
+grep -v 'tie BF' "$examples/footbridge.truss" > in
+expect_exit 3 "$PROGRAM" in
+expect_text out 'Ties that go slack as it moves: CE.'
+
+if [ -w /dev/full ]; then
+  expect_exit 5 sh -c '"$0" "$1" > /dev/full' "$PROGRAM" "$examples/roof.truss"
+fi
+
 echo 'joint A 0' > in
 expect_exit 2 "$PROGRAM" in
 expect_text err 'line 1: expected'

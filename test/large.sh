@@ -1,0 +1,23 @@
+#!/bin/sh
+# Runs a cross-tied girder of 25,001 members through the built program, $PROGRAM.
+set -eu
+
+# All the bottom joints come before the top ones, so the solver has to reorder them to be quick.
+awk -v n=5000 'BEGIN {
+  print "material steel 210 235\nsection s steel tube 200 10\nsection r steel rod 30"
+  print "support b0 pin\nsupport b" n " roller"
+  for (i = 0; i <= n; i++) print "joint b" i, i, 0 "\nload b" i " 0 -0.001"
+  for (i = 0; i <= n; i++) print "joint t" i, i, 20 "\nbar post" i " b" i " t" i " s"
+  for (i = 0; i < n; i++) {
+    print "bar bottom" i " b" i " b" i + 1 " s\nbar top" i " t" i " t" i + 1 " s"
+    print "tie up" i " b" i " t" i + 1 " r\ntie down" i " t" i " b" i + 1 " r"
+  }
+}' > girder
+
+"$PROGRAM" girder > out
+
+test "$(grep -Ec ' (bar|tie) +(pulling|pushing|idle) ' out)" = 25001
+test "$(grep -Ec ' tie +pushing ' out)" = 0
+
+# The bending moment at midspan is 0.001 * 5000² / 8, over a depth of 20 m.
+grep -Eq '^top2500 +bar +pushing +156\.250 ' out
