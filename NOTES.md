@@ -18,3 +18,27 @@
 5. The forces balance my loads at every joint, and agree with how far each member stretches.
 6. A member that would yield or buckle is never passed as safe.
 7. A mistake in my file is pointed out, and never guessed at.
+
+## Other rules
+- A tie that's idle can't brace against a movement that would shorten it. So a panel with one
+  diagonal tie and no shear is refused, while any shear that pulls the tie lets it stand.
+- A refusal names every joint that's free, apart from one that its own load holds taut and that only
+  a collapse elsewhere would drag along.
+- A movement that stretches the members by less than about a hundred-millionth of its own size is
+  free. So joints that are in line but for rounding count as in line, and a girder that's some 20,000
+  times as long as it's deep counts as a mechanism. A slack tie only catches a movement that stretches
+  it by a millionth, and a joint is only named if it moves a millionth as far as the one that moves
+  most.
+- A force below a billionth of the largest one counts as none, and its member is idle.
+- A truss moves too far if any member turns by more than 0.05 radians, about 3°. It still gets its
+  figures, but it fails.
+- Where there's play, the movements shown are those at one end of it. The forces are the same
+  throughout.
+- A margin is printed rounded down, and one above 999 as `>999`. A margin of exactly 1 holds.
+- Only the first mistake in a file is reported, and statements are checked by kind, in the order of
+  README.md's table.
+- Names are case-sensitive, and have no spaces or `#`. Bars and ties share one set of names.
+- A joint has at most one support, and a file needs at least one member. Two joints may be in the same
+  place if no member joins them, and members that cross aren't joined.
+- A number can't be beyond ±1e15. A size, a material's figure or a member's length can't be below
+  1e-9.
