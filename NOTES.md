@@ -34,7 +34,8 @@
   figures, but it fails.
 - Where there's play, the movements shown are those at one end of it. The forces are the same
   throughout.
-- A margin is printed rounded down, and one above 999 as `>999`. A margin of exactly 1 holds.
+- A margin is printed rounded down, and one above 999 as `>999`. A margin of exactly 1 holds, and
+  one that's under 1 by no more than a trillionth is rounding error, and counts as 1.
 - Only the first mistake in a file is reported, and statements are checked by kind, in the order of
   README.md's table.
 - Names are case-sensitive, and have no spaces or `#`. Bars and ties share one set of names.

@@ -152,3 +152,19 @@ test "a reader that goes away ends the tool with 141" with scenarios {
     expect process.wait_for_exit(1m) == 141
   })
 }
+
+test "a member that's loaded exactly to its strength holds, and one a hair past it fails"
+    with scenarios {
+  // The gable's base carries two thirds of the load.
+  (yield_stress, area, load) = each((235, 100, "35.25"), (275, 300, "123.75"), (250, 100, "37.50"))
+  input = gable.replace("base A B tube", "base A B thin").replace("200000", "1e7")
+    + "material mild 200 {yield_stress}\nsection thin mild custom {area} 1\nload C 0 12\n"
+  with_tool(() => {
+    exact = run_command("", input: input + "load C 0 -{load}")
+    expect exact.exit_code == 0
+    expect exact.stdout.ends_with("\nHOLDS: the least margin is 1.00, in base.\n")
+
+    past = run_command("", input: input + "load C 0 -{load}0000001")
+    expect past.exit_code == 1 and past.stdout.contains(" 0.99  yielding  OVERLOADED\n")
+  })
+}

@@ -70,12 +70,16 @@ fn assess(member: Member, length: F64, force: F64) -> MemberResult {
 
   margin: Margin? = match state {
     :idle => none
-    :pushing if buckling_force < yield_force => Margin {
-      factor: buckling_force / force.abs(),
-      against: :buckling,
-    }
-    :pushing | :pulling => Margin { factor: yield_force / force.abs(), against: :yielding }
+    :pushing if buckling_force < yield_force => margin_of(buckling_force, force, :buckling)
+    :pushing | :pulling => margin_of(yield_force, force, :yielding)
   }
 
   MemberResult { member, force, state, margin }
+}
+
+fn margin_of(strength: F64, force: F64, against: FailureMode) -> Margin {
+  factor = strength / force.abs()
+
+  // Rounding can leave a member that's loaded exactly to its strength a hair under 1.
+  Margin { factor: if 1.0 - 1e-12 <= factor < 1.0 { 1.0 } else { factor }, against }
 }
