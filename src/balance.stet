@@ -7,6 +7,9 @@ const tolerance = 1e-6
 
 pub fn is_sound(truss: Truss, response: Response) -> Bool {
   claim if result { no_tie_pushes(truss, response.forces) }
+  claim if result {
+    every force in response.forces { not force.is_nan() }
+  }
 
   allowed = tolerance * largest_magnitude(response.forces)
   allowed.is_finite()

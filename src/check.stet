@@ -1,6 +1,6 @@
 // The whole check of a truss, with the promises that its results keep.
 import ./balance { is_sound }
-import ./results { MemberResult, Verdict }
+import ./results { MemberResult, Verdict, has_true_margin, withstands }
 import ./solve { Mechanism, Solution, solve }
 import ./truss { Truss }
 
@@ -25,10 +25,20 @@ pub fn check_truss(truss: Truss) -> Checked {
     every row in findings.members { row.member.kind != :tie or row.state != :pushing }
   }
 
-  // A truss never holds while a member's margin is below 1, or a loaded member has none.
+  // Each margin comes from the member's own force, section and length.
+  claim if succeeds and result is :solved(findings) {
+    every row in findings.members { has_true_margin(truss, row) }
+  }
+
+  // A member that would yield or buckle is never passed as safe.
+  claim if succeeds and result is :solved(findings) and findings.verdict is :holds {
+    every row in findings.members { withstands(truss, row) }
+  }
+
+  // A truss never holds while a margin is below 1 or isn't a number, or a loaded member has none.
   claim if succeeds and result is :solved(findings) and findings.verdict is :holds {
     every row in findings.members {
-      if row.margin is some(margin) { not margin.factor < 1.0 } else { row.state == :idle }
+      if row.margin is some(margin) { margin.factor >= 1.0 } else { row.state == :idle }
     }
   }
 

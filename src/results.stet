@@ -16,7 +16,38 @@ pub data Margin { factor: F64, against: FailureMode }
 // An idle member has no margin.
 pub data MemberResult { member: Member, force: F64, state: State, margin: Margin? }
 
-pub fn MemberResult.is_overloaded(self) -> Bool { @margin is some(margin) and margin.factor < 1.0 }
+// A margin that isn't a number counts as too low.
+pub fn MemberResult.is_overloaded(self) -> Bool {
+  @margin is some(margin) and not margin.factor >= 1.0
+}
+
+// The claims have their own formulas, so that a slip in the code's doesn't change them too.
+pub spec fn yield_load(member: Member) -> F64 {
+  member.section.material.yield_stress * member.section.area
+}
+
+pub spec fn euler_load(truss: Truss, member: Member) -> F64 {
+  length = (truss.joints[member.to].at - truss.joints[member.from].at).length()
+  pi * pi * member.section.material.modulus * member.section.inertia / (length * length)
+}
+
+// The margin is the force that would fail the member first, divided by the one that it carries.
+pub spec fn has_true_margin(truss: Truss, row: MemberResult) -> Bool {
+  margin = row.margin else return not (row.force > 0.0 or row.force < 0.0)
+  yields_at = yield_load(row.member)
+  buckles_at = euler_load(truss, row.member)
+  strength = if row.force < 0.0 { min(buckles_at, yields_at) } else { yields_at }
+  ratio = strength / row.force.abs()
+  (margin.against == :buckling) == (row.force < 0.0 and buckles_at < yields_at)
+    and identical(margin.factor, if 1.0 - 1e-12 <= ratio < 1.0 { 1.0 } else { ratio })
+}
+
+// Says that the member neither yields nor buckles under its force, but for rounding.
+pub spec fn withstands(truss: Truss, row: MemberResult) -> Bool {
+  row.force == 0.0
+    or (yield_load(row.member) / row.force.abs() >= 1.0 - 1e-12
+      and (row.force > 0.0 or euler_load(truss, row.member) / row.force.abs() >= 1.0 - 1e-12))
+}
 
 pub type Verdict = holds | overloaded(names: List<Text>) | moves_too_far(names: List<Text>)
 
@@ -53,6 +84,10 @@ pub fn member_results(truss: Truss, forces: [F64]) -> List<MemberResult> {
   }
 
   claim every row in result { (row.margin is none) == (row.state == :idle) }
+  claim every row in result { has_true_margin(truss, row) }
+  claim every row in result {
+    row.force.is_nan() or row.is_overloaded() or withstands(truss, row)
+  }
 
   List.filled_by(forces.size, index => {
     member = truss.members[index]
@@ -70,8 +105,12 @@ fn assess(member: Member, length: F64, force: F64) -> MemberResult {
 
   margin: Margin? = match state {
     :idle => none
-    :pushing if buckling_force < yield_force => margin_of(buckling_force, force, :buckling)
-    :pushing | :pulling => margin_of(yield_force, force, :yielding)
+    :pulling => margin_of(yield_force, force, :yielding)
+    :pushing => margin_of(
+      min(buckling_force, yield_force),
+      force,
+      if buckling_force < yield_force { :buckling } else { :yielding },
+    )
   }
 
   MemberResult { member, force, state, margin }

@@ -34,3 +34,10 @@ test "a member is overloaded just when its stress is past yield or Euler's stres
   breaks = stress.abs() > 250.0 or -stress > 9.869604401 * 200_000.0 / (slenderness * slenderness)
   expect strut(F64(length) / 100.0, F64(force)).is_overloaded() == breaks
 }
+
+test "a margin that isn't a number is never passed" {
+  var truss = sketch("joint A 0 0; joint B 0 1; bar a A B s")
+  edit section = truss.members[0].section
+  if each(true, false) { section.inertia = F64.nan() } else { section.area = F64.nan() }
+  expect member_results(truss, [-1.0])[0].is_overloaded()
+}
