@@ -1,6 +1,6 @@
 // The whole check of a truss, with the promises that its results keep.
 import ./balance { is_sound }
-import ./results { MemberResult, Verdict, has_true_margin, withstands }
+import ./results { MemberResult, Verdict, has_true_margin, keeps_direction, withstands }
 import ./solve { Mechanism, Solution, solve }
 import ./truss { Truss }
 
@@ -35,10 +35,11 @@ pub fn check_truss(truss: Truss) -> Checked {
     every row in findings.members { withstands(truss, row) }
   }
 
-  // A truss never holds while a margin is below 1 or isn't a number, or a loaded member has none.
-  claim if succeeds and result is :solved(findings) and findings.verdict is :holds {
-    every row in findings.members {
-      if row.margin is some(margin) { margin.factor >= 1.0 } else { row.state == :idle }
+  // A truss holds just when no member turns too far, and every margin is a number of 1 or more.
+  claim if succeeds and result is :solved(findings) {
+    (findings.verdict is :holds) == every row in findings.members {
+      keeps_direction(truss, row.member, findings.solution.response.movements)
+        and if row.margin is some(margin) { margin.factor >= 1.0 } else { row.state == :idle }
     }
   }
 

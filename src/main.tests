@@ -58,6 +58,30 @@ test "a joint that's only in line to the millimeter isn't passed" with scenarios
   })
 }
 
+test "a truss holds just under a turn of 0.05 radians, and fails just over it" with scenarios {
+  // The hanger stretches 10 mm for each kN, so 10 kN turns the 2 m arm by 0.05 radians.
+  input = """
+    material rubber 1 1000
+    section s rubber custom 100 1
+    joint A 0 0
+    joint B 2 0
+    joint C 2 1
+    support A pin
+    support C pin
+    bar arm A B s
+    tie hanger B C s
+
+    """
+  with_tool(() => {
+    under = run_command("", input: input + "load B 0 -9.999")
+    expect under.exit_code == 0 and under.stdout.contains("\nB         0.000  -99.990\n")
+
+    over = run_command("", input: input + "load B 0 -10.001")
+    expect over.exit_code == 1 and over.stdout.ends_with("Members that turn: arm.\n")
+    expect over.stdout.contains("\nhanger  tie   pulling    10.001    9.99  yielding\n")
+  })
+}
+
 test "with no load, every member is idle" with scenarios {
   with_tool(() => {
     run = run_command("", input: gable + "load C 0 12")

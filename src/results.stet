@@ -51,13 +51,22 @@ pub spec fn withstands(truss: Truss, row: MemberResult) -> Bool {
 
 pub type Verdict = holds | overloaded(names: List<Text>) | moves_too_far(names: List<Text>)
 
+// Says that one end of the member moves across it by at most a twentieth of its length.
+pub spec fn keeps_direction(truss: Truss, member: Member, movements: [Vector]) -> Bool {
+  span = truss.joints[member.to].at - truss.joints[member.from].at
+  apart = movements[member.to] - movements[member.from]
+  ((span.x * apart.y - span.y * apart.x) / (span.x * span.x + span.y * span.y)).abs() <= 0.05
+}
+
 pub fn verdict(truss: Truss, results: [MemberResult], movements: [Vector]) -> Verdict {
-  claim if result is :holds {
-    every row in results { not row.is_overloaded() }
+  claim (result is :moves_too_far(_))
+    == any member in truss.members { not keeps_direction(truss, member, movements) }
+  claim if result is not :moves_too_far(_) {
+    (result is :holds) == every row in results { not row.is_overloaded() }
   }
 
   // This comes first, because the margins mean little once the shape has changed.
-  turned = truss.members.filter(member => turn(truss, member, movements).abs() > largest_turn)
+  turned = truss.members.filter(member => not turn(truss, member, movements).abs() <= largest_turn)
   if not turned.is_empty() { return :moves_too_far(turned.map(member => member.name)) }
 
   overloaded = results.filter(row => row.is_overloaded())

@@ -1,3 +1,4 @@
+import vectors { vec2 }
 import ./samples { sketch }
 
 // It yields at 125 kN, and buckles at 394.8 kN divided by the square of its length.
@@ -40,4 +41,31 @@ test "a margin that isn't a number is never passed" {
   edit section = truss.members[0].section
   if each(true, false) { section.inertia = F64.nan() } else { section.area = F64.nan() }
   expect member_results(truss, [-1.0])[0].is_overloaded()
+}
+
+// The member is 5 m long, and slopes. Both ends shift by 7 m, and B then moves this far across it
+// and along it.
+fn verdict_after(across: F64, along: F64, force: F64) -> Verdict {
+  truss = sketch("joint A 1 1; joint B 5 4; bar a A B s")
+  shift = vec2(7.0, 0.0)
+  moved = shift + vec2(-0.6, 0.8).scale(across) + vec2(0.8, 0.6).scale(along)
+  verdict(truss, member_results(truss, [force]), [shift, moved])
+}
+
+test "a member may turn by 0.05 radians either way, however much it stretches" {
+  sign = each(1.0, -1.0)
+  along = each(0.0, 1.0)
+  expect verdict_after(sign * 0.249999, along, 1.0) == :holds
+  expect verdict_after(sign * 0.250001, along, 1.0) == :moves_too_far(["a"])
+}
+
+test "a turn of exactly 0.05 radians holds" {
+  truss = sketch("joint A 0 0; joint B 1 0; bar a A B s")
+  expect verdict(truss, member_results(truss, [0.0]), [vec2(0.0, 0.0), vec2(0.0, 0.05)]) == :holds
+}
+
+test "moving too far is reported ahead of an overload" {
+  expect verdict_after(0.249999, 0.0, 126.0) == :overloaded(["a"])
+  expect verdict_after(0.250001, 0.0, 126.0) == :moves_too_far(["a"])
+  expect verdict_after(F64.nan(), 0.0, 1.0) == :moves_too_far(["a"])
 }
