@@ -1,6 +1,6 @@
 // Checks an answer against statics. It works from the truss alone, and shares nothing with the
 // solver's matrices.
-import ./truss { Response, Truss, largest_magnitude }
+import ./truss { Response, Truss, Vector, largest_magnitude }
 
 // As a share of the largest force.
 const tolerance = 1e-6
@@ -14,6 +14,7 @@ pub fn is_sound(truss: Truss, response: Response) -> Bool {
   allowed = tolerance * largest_magnitude(response.forces)
   allowed.is_finite()
     and no_tie_pushes(truss, response.forces)
+    and keeps_supports(truss, response.movements)
     and balances(truss, response, allowed)
     and fits_stretches(truss, response, allowed)
 }
@@ -21,6 +22,14 @@ pub fn is_sound(truss: Truss, response: Response) -> Bool {
 pub fn no_tie_pushes(truss: Truss, forces: [F64]) -> Bool {
   forces.size == truss.members.size
     and every index, member in truss.members { member.kind != :tie or forces[index] >= 0.0 }
+}
+
+// Every joint has a movement, and none moves in a direction that its support holds.
+pub fn keeps_supports(truss: Truss, movements: [Vector]) -> Bool {
+  movements.size == truss.joints.size and every index, joint in truss.joints {
+    (not joint.support.holds_x or movements[index].x == 0.0)
+      and (not joint.support.holds_y or movements[index].y == 0.0)
+  }
 }
 
 // At each joint, the members and the load cancel out, except in a direction that a support holds.

@@ -34,3 +34,25 @@ test "the check wants a shortened tie to carry nothing, and a stretched one to p
   expect is_sound(pulled, answer(-5e-5, [-5.0, 5.0]))
   expect not is_sound(pulled, answer(-1e-4, [-10.0, 0.0]))
 }
+
+test "the check wants the supports to stay put" {
+  // Shifting the whole truss changes no stretch.
+  shift = each(vec2(1e-5, 0.0), vec2(0.0, 1e-5))
+  var response = answer(5e-5, [5.0, -5.0])
+  for edit movement in response.movements { movement += shift }
+  expect not is_sound(between_walls("bar"), response)
+}
+
+test "the check wants balance in each direction, to a millionth of the largest force" {
+  (place, support, along) =
+    each(("1 0", "roller", vec2(1.0, 0.0)), ("0 1", "wall-roller", vec2(0.0, 1.0)))
+  (excess, is_accepted) = each((0.9e-6, true), (1.1e-6, false), (-1.1e-6, false))
+  var truss =
+    sketch("joint A 0 0; joint B {place}; support A pin; support B {support}; bar a A B s")
+  movements: List<Vector> = [vec2(0.0, 0.0), along.scale(1e-4)]
+  truss.joints[1].load = along.scale(10.0 * (1.0 + excess))
+  expect is_sound(truss, Response { movements, forces: [10.0] }) == is_accepted
+
+  // This force balances exactly, so it's the stretch that's off.
+  expect is_sound(truss, Response { movements, forces: [10.0 * (1.0 + excess)] }) == is_accepted
+}
