@@ -29,7 +29,9 @@
   times as long as it's deep counts as a mechanism. A slack tie only catches a movement that stretches
   it by a millionth, and a joint is only named if it moves a millionth as far as the one that moves
   most.
-- A force below a billionth of the largest one counts as none, and its member is idle.
+- A force below a billionth of the largest one counts as none, and its member is idle. If that would
+  free a joint that's held taut by over a millionth of all the loads, the joint isn't named, and a
+  truss with no other free joint can't be solved accurately.
 - A truss moves too far if any member turns by more than 0.05 radians, about 3°. It still gets its
   figures, but it fails.
 - Where there's play, the movements shown are those at one end of it. The forces are the same

@@ -1,7 +1,8 @@
 // The whole check of a truss, with the promises that its results keep.
 import ./balance { is_sound }
+import ./folding { moves_freely }
 import ./results { MemberResult, Verdict, has_true_margin, keeps_direction, withstands }
-import ./solve { Mechanism, Solution, solve }
+import ./solve { Mechanism, Solution, names_what_moves, solve }
 import ./truss { Truss }
 
 pub data Findings { members: List<MemberResult>, solution: Solution, verdict: Verdict }
@@ -18,6 +19,12 @@ pub fn check_truss(truss: Truss) -> Checked {
         identical(row.member, truss.members[index])
           and identical(row.force, findings.solution.response.forces[index])
       }
+  }
+
+  // A truss is only refused for motions that have passed their check, and their joints are named.
+  claim if succeeds and result is :refused(mechanism) {
+    moves_freely(truss, mechanism.motions)
+      and names_what_moves(truss, mechanism.joints, mechanism.motions)
   }
 
   // A tie is never reported as pushing.

@@ -1,13 +1,43 @@
 // Decides whether a truss stands, and finds its forces if it does.
 import ./balance { is_sound }
+import ./folding { free_motions, moves_freely, slackens }
 import ./frame { Frame, Imprecise, least_motion }
 import ./ties { Role }
 import ./truss { Response, Truss, Vector }
 
 pub data MovingJoint { joint: Size, in_x: Bool, in_y: Bool }
 
-// `slack_ties` are the ties that give way as it moves.
-pub data Mechanism { joints: List<MovingJoint>, slack_ties: List<Size> }
+// `slack_ties` are the ties that give way as it moves. Each motion has a movement for every joint.
+pub data Mechanism {
+  joints: List<MovingJoint>,
+  slack_ties: List<Size>,
+  motions: List<List<Vector>>,
+}
+
+pub spec fn moves_in_x(motions: [List<Vector>], joint: Int) -> Bool {
+  any motion in motions { 0 <= joint < motion.size and motion[joint].x.abs() > 1e-6 }
+}
+
+pub spec fn moves_in_y(motions: [List<Vector>], joint: Int) -> Bool {
+  any motion in motions { 0 <= joint < motion.size and motion[joint].y.abs() > 1e-6 }
+}
+
+// Says that these are just the joints that the motions move, each with its own directions.
+pub spec fn names_what_moves(truss: Truss, named: [MovingJoint], motions: [List<Vector>]) -> Bool {
+  is_each_right = every moving in named {
+    moving.in_x == moves_in_x(motions, moving.joint)
+      and moving.in_y == moves_in_y(motions, moving.joint)
+      and (moving.in_x or moving.in_y)
+  }
+
+  is_none_missing = every joint in 0..truss.joints.size {
+    if moves_in_x(motions, joint) or moves_in_y(motions, joint) {
+      any moving in named { moving.joint == joint }
+    }
+  }
+
+  is_each_right and is_none_missing
+}
 
 // The joints with `play` can shift a little, until a slack tie catches them.
 pub data Solution { response: Response, slack_ties: List<Size>, play: List<MovingJoint> }
@@ -16,16 +46,17 @@ pub type Outcome = stands(Solution) | mechanism(Mechanism)
 
 pub fn solve(truss: Truss) -> Outcome {
   claim if succeeds and result is :stands(solution) { is_sound(truss, solution.response) }
+  claim if succeeds and result is :mechanism(mechanism) {
+    moves_freely(truss, mechanism.motions)
+      and names_what_moves(truss, mechanism.joints, mechanism.motions)
+  }
 
   roles = truss.members.map(member => if member.kind == :tie { Role.engaged } else { Role.bar })
   settled = ties.settle(Frame(truss), roles, truss.joints.map(joint => joint.load))
   unresisted = settled.unresisted_folds()
   motions = settled.folds + unresisted.folds
   if not motions.is_empty() {
-    return :mechanism(Mechanism {
-      joints: moving_joints(truss, motions),
-      slack_ties: unresisted.folded_ties(),
-    })
+    return :mechanism(refuse(truss, motions, unresisted.folded_ties()))
   }
 
   if not is_sound(truss, settled.response) { fail Imprecise {} }
@@ -36,7 +67,25 @@ pub fn solve(truss: Truss) -> Outcome {
   })
 }
 
+fn refuse(truss: Truss, take motions: List<List<Vector>>, folded_ties: [Size]) -> Mechanism {
+  // If the rest of the truss is almost a mechanism too, rounding can make a motion seem free.
+  if not moves_freely(truss, motions) {
+    motions = free_motions(truss, motions)
+    if not moves_freely(truss, motions) { fail Imprecise {} }
+  }
+
+  Mechanism {
+    joints: moving_joints(truss, motions),
+    slack_ties: folded_ties.filter(
+      tie => motions.any(motion => slackens(truss, motion, truss.members[tie]))
+    ),
+    motions,
+  }
+}
+
 fn moving_joints(truss: Truss, motions: [List<Vector>]) -> List<MovingJoint> {
+  claim names_what_moves(truss, result, motions)
+
   var moving = List<MovingJoint>()
   for joint in 0..truss.joints.size {
     in_x = motions.any(motion => motion[joint].x.abs() > least_motion)

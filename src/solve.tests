@@ -202,3 +202,15 @@ const nearly_square: [u8] = embed "../test/nearly_square.truss"
 test "a truss is solved though it's almost a mechanism on the way" {
   expect solve(parse.read_truss(nearly_square)) is :stands(_)
 }
+
+test "a joint that its load holds taut isn't named, though rounding hides its tie's force" {
+  // The arch is so flat that it carries 50,000 kN, and the tie's force is under a billionth of
+  // that.
+  truss = """
+    joint A 0 0; joint B 1 0.00001; joint C 2 0; support A pin; support C pin; load B 0 -1
+    bar AB A B s; bar BC B C s; joint D 3 0; support D roller; tie CD C D s; load D 0.00001 0
+
+    """
+  expect solve(sketch(truss)) fails Imprecise {}
+  expect moving(sketch(truss + "joint E 0 1; bar AE A E s")) == "E:x"
+}
