@@ -15,7 +15,7 @@ pub fn is_sound(truss: Truss, response: Response) -> Bool {
   allowed.is_finite()
     and no_tie_pushes(truss, response.forces)
     and keeps_supports(truss, response.movements)
-    and balances(truss, response, allowed)
+    and balances(truss, truss.joints.map(joint => joint.load), response.forces, allowed)
     and fits_stretches(truss, response, allowed)
 }
 
@@ -33,10 +33,10 @@ pub fn keeps_supports(truss: Truss, movements: [Vector]) -> Bool {
 }
 
 // At each joint, the members and the load cancel out, except in a direction that a support holds.
-fn balances(truss: Truss, response: Response, allowed: F64) -> Bool {
-  var totals = truss.joints.map(joint => joint.load)
+pub fn balances(truss: Truss, take loads: List<Vector>, forces: [F64], allowed: F64) -> Bool {
+  var totals = loads
   for index, member in truss.members {
-    pull = truss.direction(member).scale(response.forces[index])
+    pull = truss.direction(member).scale(forces[index])
     totals[member.from] += pull
     totals[member.to] -= pull
   }

@@ -1,5 +1,6 @@
 // The whole check of a truss, with the promises that its results keep.
 import ./balance { is_sound }
+import ./bracing { is_braced }
 import ./folding { moves_freely }
 import ./results { MemberResult, Verdict, has_true_margin, keeps_direction, withstands }
 import ./solve { Mechanism, Solution, names_what_moves, solve }
@@ -19,6 +20,11 @@ pub fn check_truss(truss: Truss) -> Checked {
         identical(row.member, truss.members[index])
           and identical(row.force, findings.solution.response.forces[index])
       }
+  }
+
+  // A truss only gets forces once it has passed the check that nothing in it can move freely.
+  claim if succeeds and result is :solved(findings) {
+    is_braced(truss, findings.solution.response.forces, findings.solution.bracing)
   }
 
   // A truss is only refused for motions that have passed their check, and their joints are named.

@@ -90,6 +90,23 @@ pub fn Frame.carry(self, is_in_place: [Bool], loads: [Vector]) -> Response {
     0.0
   })
 
+  Response { movements, forces } = @respond(stiffness, loads)
+  noise = least_force * largest_magnitude(forces)
+  left = largest_magnitude(@unbalanced(loads, forces))
+  if not (noise.is_finite() and left <= noise) { fail Imprecise {} }
+  Response {
+    movements,
+    forces: forces.map(force => if force.abs() <= noise { 0.0 } else { force }),
+  }
+}
+
+// Returns the least forces that balance the loads, with every member able to push and pull. If the
+// frame isn't rigid, they won't balance.
+pub fn Frame.least_forces(self, loads: [Vector]) -> List<F64> {
+  @respond(@links.map(_ => 1.0), loads).forces
+}
+
+fn Frame.respond(self, stiffness: [F64], loads: [Vector]) -> Response {
   factor = @factor(member => stiffness[member].sqrt(), 0.0)
   var movements: List<Vector> = loads.map(_ => Vec2.zero()), forces = @links.map(_ => 0.0)
 
@@ -107,12 +124,7 @@ pub fn Frame.carry(self, is_in_place: [Bool], loads: [Vector]) -> Response {
     before = left
   }
 
-  noise = least_force * largest_magnitude(forces)
-  if not (noise.is_finite() and largest_magnitude(unbalanced) <= noise) { fail Imprecise {} }
-  Response {
-    movements,
-    forces: forces.map(force => if force.abs() <= noise { 0.0 } else { force }),
-  }
+  Response { movements, forces }
 }
 
 // Returns loads that draw the ends of each of these members together, with 1 kN.

@@ -1,5 +1,6 @@
 // Decides whether a truss stands, and finds its forces if it does.
 import ./balance { is_sound }
+import ./bracing { Bracing, is_braced, probe }
 import ./folding { free_motions, moves_freely, slackens }
 import ./frame { Frame, Imprecise, least_motion }
 import ./ties { Role }
@@ -40,30 +41,47 @@ pub spec fn names_what_moves(truss: Truss, named: [MovingJoint], motions: [List<
 }
 
 // The joints with `play` can shift a little, until a slack tie catches them.
-pub data Solution { response: Response, slack_ties: List<Size>, play: List<MovingJoint> }
+pub data Solution {
+  response: Response,
+  slack_ties: List<Size>,
+  play: List<MovingJoint>,
+  bracing: Bracing,
+}
 
 pub type Outcome = stands(Solution) | mechanism(Mechanism)
 
 pub fn solve(truss: Truss) -> Outcome {
-  claim if succeeds and result is :stands(solution) { is_sound(truss, solution.response) }
+  claim if succeeds and result is :stands(solution) {
+    is_sound(truss, solution.response)
+      and is_braced(truss, solution.response.forces, solution.bracing)
+  }
+
   claim if succeeds and result is :mechanism(mechanism) {
     moves_freely(truss, mechanism.motions)
       and names_what_moves(truss, mechanism.joints, mechanism.motions)
   }
 
   roles = truss.members.map(member => if member.kind == :tie { Role.engaged } else { Role.bar })
-  settled = ties.settle(Frame(truss), roles, truss.joints.map(joint => joint.load))
+  frame = Frame(truss)
+  settled = ties.settle(frame, roles, truss.joints.map(joint => joint.load))
   unresisted = settled.unresisted_folds()
   motions = settled.folds + unresisted.folds
   if not motions.is_empty() {
-    return :mechanism(refuse(truss, motions, unresisted.folded_ties()))
+    return :mechanism(refuse(truss, motions, unresisted.folded_ties))
   }
 
   if not is_sound(truss, settled.response) { fail Imprecise {} }
+  bracing = Bracing {
+    prestress: unresisted.prestress,
+    probe_forces: frame.least_forces(probe(truss)),
+  }
+
+  if not is_braced(truss, settled.response.forces, bracing) { fail Imprecise {} }
   :stands(Solution {
     response: settled.response,
     slack_ties: settled.slack_ties(),
     play: moving_joints(truss, settled.play()),
+    bracing,
   })
 }
 

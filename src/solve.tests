@@ -214,3 +214,18 @@ test "a joint that its load holds taut isn't named, though rounding hides its ti
   expect solve(sketch(truss)) fails Imprecise {}
   expect moving(sketch(truss + "joint E 0 1; bar AE A E s")) == "E:x"
 }
+
+const two_kinks: [u8] = embed "../test/two_kinks.truss"
+
+test "a mechanism that the search for folds misses still gets no forces" {
+  expect solve(parse.read_truss(two_kinks)) fails Imprecise {}
+}
+
+test "a joint is free or held by how far it's out of line, and the checks agree on both sides" {
+  (offset, is_free) = each((1e-12, true), (3e-9, true), (2e-8, false), (1e-6, false))
+  truss = sketch("""
+    joint A 0 0; joint B {0.6 - 0.8 * offset} {0.8 + 0.6 * offset}; joint C 1.2 1.6
+    support A pin; support C pin; bar a A B s; bar b B C s
+    """)
+  expect moving(truss) == if is_free { "B:xy" } else { none }
+}

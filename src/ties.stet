@@ -43,10 +43,13 @@ pub fn settle(take frame: Frame, take roles: List<Role>, loads: [Vector]) -> Set
   }
 }
 
+// If there are no folds, the forces in `prestress` balance each other, with every idle tie pulling.
+pub data Pinched { folds: List<List<Vector>>, folded_ties: List<Size>, prestress: List<F64> }
+
 // Finds the folds that the loads neither drive nor resist: those that keep the length of every bar
 // and pulling tie, and stretch no idle tie. Each shortens some idle tie, so pinching all of those
 // drives it, and `settle` can find it.
-pub fn Settled.unresisted_folds(self) -> Settled {
+pub fn Settled.unresisted_folds(self) -> Pinched {
   var state = Settled { ..self, folds: [] }
   for member, force in @response.forces {
     if force > 0.0 { state.roles[member] = :bar }
@@ -55,9 +58,15 @@ pub fn Settled.unresisted_folds(self) -> Settled {
   // Pinching a tie that has folded can resist another fold, so this repeats without it.
   loop {
     roles = state.roles.map(role => if role == :slack { Role.engaged } else { role })
-    pinch = state.frame.pinch(members_where(roles, (_, role) => role == :engaged))
-    pinched = settle(copy state.frame, roles, pinch)
-    if pinched.folds.is_empty() { return state }
+    idle = members_where(roles, (_, role) => role == :engaged)
+    pinched = settle(copy state.frame, roles, state.frame.pinch(idle))
+    if pinched.folds.is_empty() {
+      // A pinch acts on the joints just as its tie would, if that pulled 1 kN harder.
+      var prestress = pinched.response.forces
+      for tie in idle { prestress[tie] += 1.0 }
+      return Pinched { folded_ties: state.folded_ties(), folds: state.folds, prestress }
+    }
+
     state = Settled { ..pinched, folds: state.folds + pinched.folds }
   }
 }
@@ -75,7 +84,7 @@ pub fn Settled.slack_ties(self) -> List<Size> {
   members_where(@roles, (member, role) => role == :slack and @frame.is_shortened(member, @response))
 }
 
-pub fn Settled.folded_ties(self) -> List<Size> { members_where(@roles, (_, role) => role == :gone) }
+fn Settled.folded_ties(self) -> List<Size> { members_where(@roles, (_, role) => role == :gone) }
 
 // The tie that pushes hardest comes first.
 fn Settled.pushing_ties(self) -> List<Size> {
