@@ -2,7 +2,7 @@
 // many joints in line and leaves many ties exactly idle, which is where floats go wrong.
 import random
 import vectors { vec2 }
-import ./solve { solve }
+import ./solve { MovingJoint, Solution, solve }
 import ./truss { Joint, Material, Member, Section, Support, Truss }
 
 fn random_truss(seed: Int) -> Truss {
@@ -119,9 +119,12 @@ fn eliminate(take rows: List<List<F64>>) -> List<F64>? {
   rows.map(row => row[row.size - 1])
 }
 
-// Returns the forces with these members left out, if that leaves no tie pushing, and none that's
-// left out stretched.
-fn Model.forces_without(self, truss: Truss, left_out: Int) -> List<F64>? {
+// A place where the truss can rest, with a movement for each unknown.
+data Rest { movements: List<F64>, forces: List<F64>, slack_ties: List<Size> }
+
+// Returns where the truss rests with these members left out, if that leaves no tie pushing, and
+// none that's left out stretched.
+fn Model.rest_without(self, truss: Truss, left_out: Int) -> Rest? {
   size = @unknowns.size
   lengths = truss.members.map(
     member => (truss.joints[member.to].at - truss.joints[member.from].at).length()
@@ -142,7 +145,7 @@ fn Model.forces_without(self, truss: Truss, left_out: Int) -> List<F64>? {
   }
 
   movements = try eliminate(rows)
-  var forces = List<F64>()
+  var forces = List<F64>(), slack_ties = List<Size>()
   for index, member in truss.members {
     var force = 0.0
     for i in 0..size { force += F64(@spans[index][i]) * movements[i] }
@@ -150,12 +153,48 @@ fn Model.forces_without(self, truss: Truss, left_out: Int) -> List<F64>? {
     is_out = ((left_out >> index) & 1) == 1
     if member.kind == :tie and (if is_out { force > 1e-8 } else { force < -1e-8 }) { return none }
     forces.push(if is_out { 0.0 } else { force })
+    if is_out and force < -1e-8 { slack_ties.push(index) }
   }
 
-  forces
+  Rest { movements, forces, slack_ties }
 }
 
-type Case = all_taut | some_slack | driven_fold | unresisted_fold
+// Returns whether each unknown is among these joints' directions.
+fn Model.named_by(self, joints: [MovingJoint]) -> List<Bool> {
+  is_named = @unknowns.map(
+    ((joint, axis)) => joints.any(named => named.joint == joint and [named.in_x, named.in_y][axis])
+  )
+
+  // No direction is named twice, or named though a support holds it.
+  expect is_named.count(is_one => is_one)
+    == joints.count(named => named.in_x) + joints.count(named => named.in_y)
+  is_named
+}
+
+fn Model.compare_solution(self, truss: Truss, solution: Solution) {
+  rests = List
+    .filled_by(1 << truss.members.size, choice => choice)
+    .filter_map(left_out => @rest_without(truss, left_out))
+  expect not rests.is_empty()
+  for index, force in solution.response.forces {
+    expect force.is_near(rests[0].forces[index], 1e-6)
+    expect (force == 0.0) == (rests[0].forces[index].abs() < 1e-9)
+  }
+
+  // The rests are the ends of any play, so the solution has to be at one of them.
+  movements = @unknowns.map(((joint, axis)) => solution.response.movements[joint].component(axis))
+  expect rests.first_where(rest => every at, movement in movements {
+    movement.is_near(rest.movements[at], 1e-6)
+  }) is some(same) and solution.slack_ties == same.slack_ties
+
+  has_play = List.filled_by(
+    @unknowns.size,
+    at => rests.any(rest => not rest.movements[at].is_near(movements[at], 1e-6)),
+  )
+  expect @named_by(solution.play) == has_play
+}
+
+type Case = all_taut | some_slack | some_play | driven_fold | unresisted_fold
 
 fn compare(truss: Truss) -> Case {
   model = Model(truss)
@@ -165,23 +204,12 @@ fn compare(truss: Truss) -> Case {
   match solve(truss) {
     :stands(solution) => {
       expect not is_free.has(true)
-      expected = List
-        .filled_by(1 << truss.members.size, choice => choice)
-        .filter_map(left_out => model.forces_without(truss, left_out))
-      expect not expected.is_empty()
-      for index, force in solution.response.forces {
-        expect force.is_near(expected[0][index], 1e-6)
-        expect (force == 0.0) == (expected[0][index].abs() < 1e-9)
-      }
-
+      model.compare_solution(truss, solution)
+      if not solution.play.is_empty() { return :some_play }
       if solution.slack_ties.is_empty() { :all_taut } else { :some_slack }
     }
     :mechanism(mechanism) => {
-      is_named = model.unknowns.map(
-        ((joint, axis)) => mechanism.joints.any(
-          named => named.joint == joint and [named.in_x, named.in_y][axis]
-        )
-      )
+      is_named = model.named_by(mechanism.joints)
       expect is_named.has(true)
       if not can_vary(limits, size) {
         expect is_named == is_free
@@ -210,5 +238,8 @@ test "matches the model" (seed: u32) { _ = compare(random_truss(seed)) }
 test "matches the model on many trusses of each kind" {
   set_time_limit(120s)
   cases = List.filled_by(2000, seed => compare(random_truss(seed)))
-  for case in Case.all { expect cases.count(found => found == case) >= 100 }
+  for case in Case.all {
+    // Play is rare among so few joints.
+    expect cases.count(found => found == case) >= if case == :some_play { 10 } else { 100 }
+  }
 }
