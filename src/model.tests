@@ -1,11 +1,13 @@
-// Compares the solver with a slow model, on small trusses whose joints lie on a grid. A grid puts
-// many joints in line and leaves many ties exactly idle, which is where floats go wrong.
+// Compares the solver with a slow model, on trusses whose joints lie on whole centimeters. A grid
+// puts many joints in line and leaves many ties exactly idle, which is where floats go wrong.
+import big { Integer }
 import random
 import vectors { vec2 }
 import ./solve { MovingJoint, Solution, solve }
 import ./truss { Joint, Material, Member, Section, Support, Truss }
 
-fn random_truss(seed: Int) -> Truss {
+// 3 to 5 joints on a grid of whole meters.
+fn small_truss(seed: Int) -> Truss {
   var rng = random.new(seed), joints = List<Joint>(), members = List<Member>()
   for index, cell in rng.sample(List.filled_by(12, cell => cell), 3 + rng.below(3)) {
     var joint = Joint { name: "j{index}", at: vec2(F64(cell % 4), F64(cell / 4)) }
@@ -36,11 +38,74 @@ fn random_truss(seed: Int) -> Truss {
   Truss { joints, members }
 }
 
-// An unknown is a joint and an axis. Each of `spans` holds a member's length times its stretch for
-// a unit of each unknown, which is a whole number.
+// The model tries every choice of ties, so there can't be many.
+const most_ties = 8
+
+// 6 to 12 joints on a skewed grid that floats can't hold exactly, with some of them moved off it.
+fn larger_truss(seed: Int) -> Truss {
+  var rng = random.new(seed), joints = List<Joint>(), members = List<Member>()
+  (columns, rows) = [(3, 2), (4, 2), (5, 2), (3, 3), (4, 3)][rng.below(5)]
+  (width, height) = (rng.between(80, 200), rng.between(80, 200))
+
+  // Play and idle ties mostly come of weight alone, on posts that are upright.
+  is_upright = rng.chance(0.5)
+  lean = if is_upright { 0 } else { rng.between(-40, 40) }
+  moved_share = if is_upright { 0.0 } else { F64(rng.below(3)) / 4.0 }
+  wind = if is_upright { 0 } else { rng.below(2) }
+  slope = rng.below(2) * rng.between(-40, 40)
+  for index in 0..columns * rows {
+    (column, row) = (index % columns, index / columns)
+    var x = 1234 + column * width + row * lean, y = -567 + column * slope + row * height
+    if rng.chance(moved_share) {
+      x += rng.between(-30, 30)
+      y += rng.between(-30, 30)
+    }
+
+    var joint = Joint { name: "j{index}", at: vec2(F64(x) / 100.0, F64(y) / 100.0) }
+    if index == 0 { joint.support = :pin }
+    if index == columns - 1 {
+      joint.support = if rng.chance(0.5) { :pin } else { :roller }
+    }
+
+    if is_upright and row == 0 and joint.support == :unsupported { joint.support = :roller }
+    if index > 0 and rng.chance(0.05) { joint.support = Support.all[rng.between(1, 3)] }
+    if rng.chance(0.7) {
+      joint.load = vec2(F64(wind * rng.between(-1, 1)), F64(rng.between(-3, 0)))
+    }
+
+    joints.push(joint)
+  }
+
+  // Each joint may be joined to its neighbors. The diagonals are the likeliest to be ties.
+  (tie_share, missing_share) = (rng.float().sqrt(), rng.float().powi(2) / 4.0)
+  for to in 0..joints.size {
+    for from in 0..to {
+      (across, up) = ((to % columns - from % columns).abs(), to / columns - from / columns)
+      if across > 1 or up > 1 or rng.chance(missing_share) { continue }
+      is_tie = rng.chance(if across == up { tie_share } else { tie_share / 8.0 })
+        and members.count(member => member.kind == :tie) < most_ties
+      material = Material { modulus: F64(10.pow(2 + rng.below(3))), yield_stress: 1.0 }
+      is_reversed = rng.chance(0.5)
+      members.push(Member {
+        name: "m{members.size}",
+        kind: if is_tie { :tie } else { :bar },
+        from: if is_reversed { to } else { from },
+        to: if is_reversed { from } else { to },
+        section: Section { material, area: F64(rng.between(1, 3)), inertia: 1.0 },
+      })
+    }
+  }
+
+  Truss { joints, members }
+}
+
+// An unknown is a joint and an axis. Each of `spans` holds a member's length in cm times its
+// stretch for a unit of each unknown, which is a whole number.
 type Model { unknowns: List<(Size, Int)>, spans: List<List<Int>>, loads: List<Int> }
 
-fn whole(number: F64) -> Int { number.to_int() else panic("the grid has whole numbers") }
+fn whole(number: F64) -> Int {
+  number.round().to_int() else panic("the grid has whole numbers")
+}
 
 fn Model.new(truss: Truss) -> Model {
   var unknowns = List<(Size, Int)>()
@@ -50,7 +115,8 @@ fn Model.new(truss: Truss) -> Model {
   }
 
   spans = truss.members.map(member => unknowns.map(((joint, axis)) => {
-    along = whole((truss.joints[member.to].at - truss.joints[member.from].at).component(axis))
+    span = truss.joints[member.to].at - truss.joints[member.from].at
+    along = whole(100.0 * span.component(axis))
     if joint == member.to { along } else if joint == member.from { -along } else { 0 }
   }))
 
@@ -58,59 +124,105 @@ fn Model.new(truss: Truss) -> Model {
   Model { unknowns, spans, loads }
 }
 
+// Returns a times x less b times y, divided by any factor that all of its numbers share.
+fn combine(a: Integer, x: [Integer], b: Integer, y: [Integer]) -> List<Integer> {
+  sums = List.filled_by(x.size, at => a.mul(x[at]).sub(b.mul(y[at])))
+  var common = Integer.from_int(0)
+  for sum in sums {
+    common = Integer.from_sign_and_magnitude(false, common.magnitude.gcd(sum.magnitude))
+  }
+
+  sums.map(sum => sum.div_rem_truncated(common)?.quotient else sum)
+}
+
+fn dot(row: [Int], motion: [Integer]) -> Integer {
+  var total = Integer.from_int(0)
+  for at, weight in row {
+    if weight != 0 { total = total.add(motion[at].mul_int(weight)) }
+  }
+
+  total
+}
+
 // Says that the sum of each weight times its unknown is at most 0. `sources` has a bit for each of
 // the original limits that it was made from.
-data Limit { weights: List<Int>, sources: u64 }
+data Limit { weights: List<Integer>, sources: u64 }
 
-// Decides exactly whether the limits let this unknown be other than 0, by Fourier-Motzkin
+// Decides exactly whether the limits let the last unknown be other than 0, by Fourier-Motzkin
 // elimination. Chernikov's rule drops the limits that others imply.
-fn can_vary(rows: [List<Int>], kept: Int) -> Bool {
+fn last_can_vary(rows: [List<Integer>]) -> Bool {
   var limits = List.filled_by(rows.size, at => Limit { weights: rows[at], sources: u64(1) << at })
-  var eliminated = 0
-  for column in 0..rows[0].size {
-    if column == kept { continue }
-    eliminated += 1
-    var next = Set.of(limits.filter(limit => limit.weights[column] == 0))
-    for above in limits.filter(limit => limit.weights[column] > 0) {
-      for below in limits {
+  last = rows[0].size - 1
+  for column in 0..last {
+    var next = Set.of(limits.filter(limit => limit.weights[column].is_zero()))
+    for above in limits.filter(limit => limit.weights[column].sign() > 0) {
+      for below in limits.filter(limit => limit.weights[column].sign() < 0) {
         sources = above.sources | below.sources
-        if below.weights[column] >= 0 or sources.count_ones() > eliminated + 1 { continue }
-        weights = List.filled_by(
-          above.weights.size,
-          at => above.weights[column] * below.weights[at]
-            - below.weights[column] * above.weights[at],
-        )
-        var divisor = 0
-        for weight in weights { divisor = divisor.gcd(weight) }
-        if divisor > 0 {
-          next.add(Limit { weights: weights.map(weight => weight / divisor), sources })
-        }
+        if sources.count_ones() > column + 2 { continue }
+        weights =
+          combine(above.weights[column], below.weights, below.weights[column], above.weights)
+        if weights.any(weight => not weight.is_zero()) { next.add(Limit { weights, sources }) }
       }
     }
 
     limits = next.keys()
   }
 
-  limits.all(limit => limit.weights[kept] >= 0) or limits.all(limit => limit.weights[kept] <= 0)
+  limits.all(limit => limit.weights[last].sign() >= 0)
+    or limits.all(limit => limit.weights[last].sign() <= 0)
 }
 
-// A free motion changes no bar's length, stretches no tie, and isn't resisted by the loads. One
-// more unknown, at the end, lies between 0 and the work that the loads do.
-fn Model.free_limits(self, truss: Truss) -> List<List<Int>> {
-  var rows: List<List<Int>> = [@loads.map(load => -load) + [1], @loads.map(_ => 0) + [-1]]
-  for index, member in truss.members {
-    rows.push(@spans[index] + [0])
-    if member.kind == :bar { rows.push(@spans[index].map(span => -span) + [0]) }
+// The mixes of the motions in `basis` that take none of the `limits` above 0. A limit has a weight
+// for each unknown.
+type Motions { basis: List<List<Integer>>, limits: List<List<Int>> }
+
+// A free motion changes no bar's length, stretches no tie, and isn't resisted by the loads.
+fn Model.free_motions(self, truss: Truss) -> Motions {
+  var motions = Motions {
+    basis: List.filled_by(@unknowns.size, at => @unit(at).map(part => Integer.from_int(part))),
+    limits: [@loads.map(load => -load)],
   }
 
-  rows
+  for index, member in truss.members {
+    if member.kind == :bar {
+      motions.hold(@spans[index])
+    } else {
+      motions.limits.push(@spans[index])
+    }
+  }
+
+  motions
+}
+
+fn Model.unit(self, unknown: Int) -> List<Int> {
+  List.filled_by(@unknowns.size, at => if at == unknown { 1 } else { 0 })
+}
+
+// Keeps the motions in which this weighted sum of the unknowns is 0.
+fn Motions.hold(edit self, row: [Int]) {
+  at = @basis.find_where(motion => not dot(row, motion).is_zero()) else return
+  pivot = @basis.remove(at)
+  for edit motion in @basis {
+    part = dot(row, motion)
+    if not part.is_zero() { motion = combine(dot(row, pivot), motion, part, pivot) }
+  }
+}
+
+// Returns true if some motion makes this weighted sum of the unknowns other than 0.
+fn Motions.can_vary(self, row: [Int]) -> Bool {
+  if @basis.all(motion => dot(row, motion).is_zero()) { return false }
+
+  // One more unknown, at the end, is set equal to the sum.
+  weights = @basis.map(motion => dot(row, motion)) + [Integer.from_int(-1)]
+  limits = @limits.map(limit => @basis.map(motion => dot(limit, motion)) + [Integer.from_int(0)])
+  last_can_vary(limits + [weights, weights.map(weight => weight.neg())])
 }
 
 // Solves by Gauss-Jordan elimination. Each row ends with its right side.
-fn eliminate(take rows: List<List<F64>>) -> List<F64>? {
+fn eliminate(take rows: List<List<F64>>) -> List<F64> {
   for column in 0..rows.size {
-    rows.swap(column, column + try rows[column..].find_max_by(row => row[column].abs()))
-    if rows[column][column].abs() < 1e-9 { return none }
+    largest = rows[column..].find_max_by(row => row[column].abs()) else panic("a row is left")
+    rows.swap(column, column + largest)
     pivot = rows[column].map(value => value / rows[column][column])
     rows = rows.map(row => List.filled_by(row.size, at => row[at] - row[column] * pivot[at]))
     rows[column] = pivot
@@ -122,35 +234,48 @@ fn eliminate(take rows: List<List<F64>>) -> List<F64>? {
 // A place where the truss can rest, with a movement for each unknown.
 data Rest { movements: List<F64>, forces: List<F64>, slack_ties: List<Size> }
 
-// Returns where the truss rests with these members left out, if that leaves no tie pushing, and
-// none that's left out stretched.
-fn Model.rest_without(self, truss: Truss, left_out: Int) -> Rest? {
+// Returns where the truss rests with these ties left out, if that leaves no tie pushing, and none
+// that's left out stretched. The other members have to be rigid.
+fn Model.rest_without(self, truss: Truss, left_out: [Size]) -> Rest? {
   size = @unknowns.size
   lengths = truss.members.map(
-    member => (truss.joints[member.to].at - truss.joints[member.from].at).length()
+    member => 100.0 * (truss.joints[member.to].at - truss.joints[member.from].at).length()
   )
-  var rows = @loads.map(load => List.filled(size, 0.0) + [F64(load)])
-  for index, member in truss.members {
-    if ((left_out >> index) & 1) == 1 {
-      if member.kind == :bar { return none }
-      continue
-    }
+  stiffnesses = List.filled_by(lengths.size, index => {
+    section = truss.members[index].section
+    section.material.modulus * section.area / (lengths[index] / 100.0)
+  })
 
-    scale = member.section.material.modulus / lengths[index].powi(3)
+  var rows = @loads.map(load => List.filled(size, 0.0) + [F64(load)])
+  for index, span in @spans {
+    if left_out.has(index) { continue }
+    scale = stiffnesses[index] / lengths[index].powi(2)
     for i in 0..size {
-      for j in 0..size {
-        rows[i][j] += scale * F64(@spans[index][i] * @spans[index][j])
-      }
+      if span[i] == 0 { continue }
+      for j in 0..size { rows[i][j] += scale * F64(span[i] * span[j]) }
     }
   }
 
-  movements = try eliminate(rows)
+  // Elimination loses digits near a mechanism, so a second pass solves for what the first left
+  // over.
+  var movements = List.filled(size, 0.0), elastic = lengths.map(_ => 0.0)
+  for _ in 0..2 {
+    step = eliminate(rows)
+    for i in 0..size { movements[i] += step[i] }
+    for index, span in @spans {
+      var force = 0.0
+      for i in 0..size { force += F64(span[i]) * step[i] }
+      force *= stiffnesses[index] / lengths[index]
+      elastic[index] += force
+      if left_out.has(index) { continue }
+      for i in 0..size { rows[i][size] -= force * F64(span[i]) / lengths[index] }
+    }
+  }
+
   var forces = List<F64>(), slack_ties = List<Size>()
   for index, member in truss.members {
-    var force = 0.0
-    for i in 0..size { force += F64(@spans[index][i]) * movements[i] }
-    force *= member.section.material.modulus / lengths[index].powi(2)
-    is_out = ((left_out >> index) & 1) == 1
+    force = elastic[index]
+    is_out = left_out.has(index)
     if member.kind == :tie and (if is_out { force > 1e-8 } else { force < -1e-8 }) { return none }
     forces.push(if is_out { 0.0 } else { force })
     if is_out and force < -1e-8 { slack_ties.push(index) }
@@ -172,9 +297,18 @@ fn Model.named_by(self, joints: [MovingJoint]) -> List<Bool> {
 }
 
 fn Model.compare_solution(self, truss: Truss, solution: Solution) {
-  rests = List
-    .filled_by(1 << truss.members.size, choice => choice)
-    .filter_map(left_out => @rest_without(truss, left_out))
+  // Each choice has the ties that are left out, and the motions that the other members allow.
+  var choices: List<(List<Size>, Motions)> = [([], @free_motions(truss))]
+  for index, member in truss.members {
+    if member.kind == :bar { continue }
+    without = choices.map(((left_out, motions)) => (left_out + [index], motions))
+    for edit choice in choices { choice.1.hold(@spans[index]) }
+    choices += without
+  }
+
+  rests = choices
+    .filter(choice => choice.1.basis.is_empty())
+    .filter_map(choice => @rest_without(truss, choice.0))
   expect not rests.is_empty()
   for index, force in solution.response.forces {
     expect force.is_near(rests[0].forces[index], 1e-6)
@@ -199,8 +333,8 @@ type Case = all_taut | some_slack | some_play | driven_fold | unresisted_fold
 fn compare(truss: Truss) -> Case {
   model = Model(truss)
   size = model.unknowns.size
-  limits = model.free_limits(truss)
-  is_free = List.filled_by(size, column => can_vary(limits, column))
+  motions = model.free_motions(truss)
+  is_free = List.filled_by(size, column => motions.can_vary(model.unit(column)))
   match solve(truss) {
     :stands(solution) => {
       expect not is_free.has(true)
@@ -211,35 +345,51 @@ fn compare(truss: Truss) -> Case {
     :mechanism(mechanism) => {
       is_named = model.named_by(mechanism.joints)
       expect is_named.has(true)
-      if not can_vary(limits, size) {
-        expect is_named == is_free
+      can_slacken = List
+        .filled_by(truss.members.size, member => member)
+        .filter(member => motions.can_vary(model.spans[member]))
+      expect mechanism.slack_ties.all(tie => can_slacken.has(tie))
+      if not motions.can_vary(model.loads) {
+        expect is_named == is_free and mechanism.slack_ties == can_slacken
         return :unresisted_fold
       }
 
       // A collapse could drag along a part that its own load holds taut, which isn't named. So
       // here, all that's named has to be free, and holding it has to leave nothing else free.
-      var held = copy limits
+      var held = copy motions
       for column in 0..size {
         if not is_named[column] { continue }
         expect is_free[column]
-        for sign in [1, -1] {
-          held.push(List.filled_by(size + 1, at => if at == column { sign } else { 0 }))
-        }
+        held.hold(model.unit(column))
       }
 
-      expect every column in 0..size { not can_vary(held, column) }
+      expect every column in 0..size { not held.can_vary(model.unit(column)) }
       :driven_fold
     }
   }
 }
 
-test "matches the model" (seed: u32) { _ = compare(random_truss(seed)) }
+test "matches the model" (seed: u32) { _ = compare(small_truss(seed)) }
 
 test "matches the model on many trusses of each kind" {
   set_time_limit(120s)
-  cases = List.filled_by(2000, seed => compare(random_truss(seed)))
+  cases = List.filled_by(2000, seed => compare(small_truss(seed)))
   for case in Case.all {
     // Play is rare among so few joints.
     expect cases.count(found => found == case) >= if case == :some_play { 10 } else { 100 }
   }
 }
+
+test "matches the model on a larger truss" (seed: u32) {
+  set_time_limit(120s)
+  _ = compare(larger_truss(seed))
+}
+
+test "matches the model on many larger trusses of each kind" {
+  set_time_limit(120s)
+  cases = List.filled_by(1000, seed => compare(larger_truss(seed)))
+  for case in Case.all { expect cases.count(found => found == case) >= 25 }
+}
+
+// Without one of its ties this is a mechanism, though floats leave it a pivot of over 1e-9.
+expect compare(larger_truss(3868614001)) == :some_slack
