@@ -4,7 +4,7 @@
 import cli
 import io
 import system
-import ./check { check_truss }
+import ./check { Checked, check_truss }
 import ./parse
 import ./report
 
@@ -28,8 +28,48 @@ fn stop(exit: Exit, message: Str) -> u8 {
   io.report(exit.code, "truss: {system.unquoted_line(message)}")
 }
 
+// The exit codes that README.md gives for each result.
+spec fn exit_code_for(checked: Checked) -> Int {
+  match checked {
+    :solved(findings) => if findings.verdict is :holds { 0 } else { 1 }
+    :refused(_) => 3
+  }
+}
+
 fn main() -> u8 {
+  // Once the command line is accepted, the output and the exit code are those of the check.
+  claim never uses Stdout except [check_file, cli.read, cli.report]
+  claim after cli.read<Options>(_, _, _, _, _) returned _ { check_file called }
+  claim every check_file(_) returned code { result == code }
+
   options = cli.read<Options>("truss") catch e { return cli.report(e) }
+  check_file(options)
+}
+
+fn check_file(options: Options) -> u8 {
+  // The truss that's checked is the one that was read.
+  claim before check_truss(checked) {
+    last parse.read_truss(_) returned parsed and identical(parsed, checked)
+  }
+
+  // What's printed is the report on that check and nothing else, and the exit code agrees with it.
+  claim every check_truss(truss) returned checked {
+    if io.with_stdout failed _ {
+      result == 5
+    } else {
+      result == exit_code_for(checked)
+        and io.printed() == match checked {
+          :solved(findings) => report.answer(truss, findings).bytes
+          :refused(mechanism) => report.refusal(truss, mechanism).bytes
+        }
+    }
+  }
+
+  // With no result, nothing is printed, and the exit code can't be taken for a verdict.
+  claim if not check_truss returned _ {
+    io.printed() == [] and result == if check_truss called { 4 } else { 2 }
+  }
+
   input = io.reader_or_stdin(options.file?.path()).read_all() catch e {
     return stop(:bad_input, "{e}")
   }

@@ -157,6 +157,7 @@ test "input that can't be used exits with 2" with scenarios {
       == CommandResult { exit_code: 2, stderr: "truss: line 12: there's no joint named `D`\n" }
     expect run_command("", input: "")
       == CommandResult { exit_code: 2, stderr: "truss: there are no bars or ties\n" }
+    expect run_command("gable gable") is CommandResult { exit_code: 2, stdout: "", .. }
   })
 }
 
@@ -190,5 +191,65 @@ test "a member that's loaded exactly to its strength holds, and one a hair past 
 
     past = run_command("", input: input + "load C 0 -{load}0000001")
     expect past.exit_code == 1 and past.stdout.contains(" 0.99  yielding  OVERLOADED\n")
+  })
+}
+
+// A hanger is a member from a pin down to a joint that slides vertically, with its own load in kN.
+type Kilonewtons = Int where -150 <= it <= 150
+
+table NameStart  | text: Str {
+  plain          | "m"
+  wide           | "梁"
+  like_a_verdict | "HOLDS:"
+  long           | "a-name-that-is-far-wider-than-its-heading"
+}
+
+data Hanger { name_start: NameStart, is_tie: Bool, pull: Kilonewtons }
+type Hangers = List<Hanger> where 1 <= it.size <= 6
+
+test "each member has one printed row, and the exit code agrees" (hangers: Hangers) with scenarios {
+  // A member yields at 125 kN, and buckles at 98.7 kN.
+  var input = "material steel 200 250\nsection s steel custom 500 200000\n"
+  var member_rows = List<Text>(), joint_rows = List<Text>(), is_overloaded = false
+  for at, hanger in hangers {
+    name = "{hanger.name_start.text}{at}"
+    kind = if hanger.is_tie { "tie" } else { "bar" }
+    input += "joint top{at} {at} 2\nsupport top{at} pin\n{kind} {name} top{at} end{at} s\n"
+      + "joint end{at} {at} 0\nsupport end{at} wall-roller\nload end{at} 0 {-hanger.pull}\n"
+
+    pull = hanger.pull
+    if hanger.is_tie and pull <= 0 { joint_rows.push("end{at} vertically") }
+    if pull == 0 {
+      member_rows.push("{name} {kind} idle 0.000")
+      continue
+    }
+
+    (state, hundredths, against) = if pull > 0 {
+      ("pulling", 12500 / pull, "yielding")
+    } else {
+      ("pushing", 9869 / -pull, "buckling")
+    }
+
+    margin = "{hundredths / 100}.{(hundredths % 100).zero_pad(2)}"
+    mark = if hundredths < 100 { " OVERLOADED" } else { "" }
+    member_rows.push("{name} {kind} {state} {pull.abs()}.000 {margin} {against}{mark}")
+    is_overloaded = is_overloaded or hundredths < 100
+  }
+
+  with_tool(() => {
+    run = run_command("", input: input)
+    parts = run.stdout.split_text("\n\n")
+      .map(part => part.lines().map(line => line.words().list().join(" ")))
+
+    expect parts.size == 3 and run.stderr == ""
+    if not joint_rows.is_empty() {
+      expect run.exit_code == 3 and parts[0][0].starts_with("REFUSED: ")
+      expect parts[1][1..] == joint_rows and not run.stdout.contains("force")
+      return
+    }
+
+    expect parts[0][1..] == member_rows and parts[1].size == 1 + 2 * hangers.size
+    expect run.exit_code == if is_overloaded { 1 } else { 0 }
+    expect parts[2][0].starts_with(if is_overloaded { "FAILS: " } else { "HOLDS: " })
   })
 }

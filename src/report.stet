@@ -6,7 +6,28 @@ import ./results { MemberResult, Verdict }
 import ./solve { Mechanism, MovingJoint, Solution }
 import ./truss { Truss, Vector }
 
+// Says that the cells are the member's own name, kind, state, force and margin. The state's word is
+// the one for that force, and the row is marked just when its margin isn't 1 or more.
+pub spec fn shows(cells: [Text], row: MemberResult) -> Bool {
+  cells.size >= 4
+    and cells[0] == row.member.name
+    and cells[1] == row.member.kind.name
+    and cells[2] == row.state.name
+    and cells[3] == force_text(row.force)
+    and match row.margin {
+      none => cells.size == 4
+      some(margin) => cells.size == (if margin.factor >= 1.0 { 6 } else { 7 })
+        and cells[4] == factor_text(margin.factor)
+        and cells[5] == margin.against.name
+        and (margin.factor >= 1.0 or cells[6] == "OVERLOADED")
+    }
+}
+
 pub fn answer(truss: Truss, findings: Findings) -> Text {
+  // It begins with the table of members, and ends with the verdict.
+  claim result.starts_with(member_table(findings.members))
+  claim result.ends_with(conclusion(findings.members, findings.verdict))
+
   [
     member_table(findings.members),
     movement_table(truss, findings.solution.response.movements),
@@ -29,6 +50,8 @@ fn slack_notes(truss: Truss, solution: Solution) -> Text {
 }
 
 fn conclusion(results: [MemberResult], verdict: Verdict) -> Text {
+  claim result.starts_with(if verdict is :holds { "HOLDS: " } else { "FAILS: " })
+
   match verdict {
     :holds => "HOLDS: {least_margin(results)}.\n"
     :overloaded(members) => "FAILS: overloaded members: {names(members)}.\n"
@@ -47,12 +70,27 @@ fn least_margin(results: [MemberResult]) -> Text {
 fn names(list: [Text]) -> Text { printf.replace_control_chars(list.join(", ")) }
 
 fn member_table(results: [MemberResult]) -> Text {
+  claim result == line_up(member_rows(results))
+
+  line_up(member_rows(results))
+}
+
+// The proofs stop here, since format_table has no claims.
+fn line_up(rows: [List<Text>]) -> Text {
+  unicode.format_table(rows, [:left, :left, :left, :right, :right])
+}
+
+fn member_rows(results: [MemberResult]) -> List<List<Text>> {
+  // Below the heading, there's one row for each member, in order, and no other.
+  claim result.size == results.size + 1
+  claim every index, row in results { shows(result[index + 1], row) }
+
   heading: List<Text> = ["member", "kind", "state", "force kN", "margin", "against"]
-  unicode.format_table([heading] + results.map(member_row), [:left, :left, :left, :right, :right])
+  [heading] + results.map(member_row)
 }
 
 fn member_row(row: MemberResult) -> List<Text> {
-  claim result.size >= 3 and result[0] == row.member.name and result[2] == row.state.name
+  claim shows(result, row)
 
   var cells: List<Text> = [
     row.member.name,
@@ -96,20 +134,38 @@ fn in_millimeters(meters: F64) -> Text {
   if text == "-0.000" { "0.000" } else { text }
 }
 
-pub fn refusal(truss: Truss, mechanism: Mechanism) -> Text {
-  var rows: List<List<Text>> = [["joint", "free to move"]]
-  for moving in mechanism.joints {
-    rows.push([truss.joints[moving.joint].name, directions(moving)])
-  }
+const refused = "REFUSED: this is a mechanism. It can move without stretching a member.\n\n"
 
-  var text = "REFUSED: this is a mechanism. It can move without stretching a member.\n\n"
-    + unicode.format_table(rows, [])
+pub fn refusal(truss: Truss, mechanism: Mechanism) -> Text {
+  claim result.starts_with(refused)
+    and result[refused.size..].starts_with(joint_table(truss, mechanism.joints))
+
+  var text = refused + joint_table(truss, mechanism.joints)
   slack = mechanism.slack_ties.map(tie => truss.members[tie].name)
   if not slack.is_empty() {
     text += "\nTies that go slack as it moves: {names(slack)}.\n"
   }
 
   text
+}
+
+fn joint_table(truss: Truss, joints: [MovingJoint]) -> Text {
+  unicode.format_table(joint_rows(truss, joints), [])
+}
+
+fn joint_rows(truss: Truss, joints: [MovingJoint]) -> List<List<Text>> {
+  // Below the heading, there's one row for each joint that moves, with its name.
+  claim result.size == joints.size + 1
+  claim every index, moving in joints {
+    result[index + 1].size == 2 and result[index + 1][0] == truss.joints[moving.joint].name
+  }
+
+  var rows: List<List<Text>> = [["joint", "free to move"]]
+  for moving in joints {
+    rows.push([truss.joints[moving.joint].name, directions(moving)])
+  }
+
+  rows
 }
 
 fn directions(moving: MovingJoint) -> Str {
