@@ -45,6 +45,16 @@ test "a mistake is reported with its line" {
     ("beam x", "`beam` isn't one of material, section, joint, support, load, bar, tie"),
     ("joint C 1", "expected `joint NAME X Y`"),
     ("joint C 1 2 3", "expected `joint NAME X Y`"),
+    ("material oak 11", "expected `material NAME MODULUS YIELD`"),
+    ("material oak 11 21 5", "expected `material NAME MODULUS YIELD`"),
+    ("section s", "expected `section NAME MATERIAL SHAPE SIZE...`"),
+    ("support A", "expected `support JOINT pin|roller|wall-roller`"),
+    ("support A pin roller", "expected `support JOINT pin|roller|wall-roller`"),
+    ("load B -5", "expected `load JOINT FX FY`"),
+    ("load B 0 -5 kN", "expected `load JOINT FX FY`"),
+    ("bar x A B", "expected `bar NAME JOINT JOINT SECTION`"),
+    ("tie x A B thin 2", "expected `tie NAME JOINT JOINT SECTION`"),
+    ("joint C inf 2", "`inf` isn't a number"),
     ("joint C 1,5 2", "`1,5` isn't a number"),
     ("joint C NaN 2", "`NaN` isn't a number"),
     ("load A 0 -1e300", "`-1e300` is too large"),
@@ -64,6 +74,48 @@ test "a mistake is reported with its line" {
     ("section s steel tube 20 10", "a tube of 20 can't have that wall"),
   )
   expect read_truss("{sample}\n{line}") fails Mistake { line: 12, message }
+}
+
+test "a shape that's unknown, or has the wrong number of sizes, is a mistake" {
+  shape = each("", "square 5", "rod", "rod 5 5", "tube 60", "rect 5 5 5", "custom 480")
+  expect read_truss(sample.replace("rod 10", shape)) fails Mistake {
+    line: 10,
+    message: "a shape is `rod DIAMETER`, `tube DIAMETER WALL`, `rect WIDTH DEPTH` or "
+      + "`custom AREA INERTIA`",
+  }
+}
+
+test "every size and every figure of a material has to be above zero" {
+  line = each(
+    "material m -1 1",
+    "material m 1 -1",
+    "section s steel rod -1",
+    "section s steel tube -1 1",
+    "section s steel tube 9 -1",
+    "section s steel rect -1 1",
+    "section s steel rect 1 -1",
+    "section s steel custom -1 1",
+    "section s steel custom 1 -1",
+  )
+  expect read_truss("{sample}\n{line}") fails Mistake {
+    line: 12,
+    message: "`-1` has to be above zero",
+  }
+}
+
+test "a number may be at its limit, but not past it" {
+  (inside, outside) = each(
+    ("load A 1e15 -1e15", "load A 0 -1.001e15"),
+    ("section s steel rod 1e-9", "section s steel rod 0.999e-9"),
+    ("joint C 1.001e-9 0\nbar x A C thin", "joint C 0.999e-9 0\nbar x A C thin"),
+  )
+  expect read_truss("{sample}\n{inside}") succeeds
+  expect read_truss("{sample}\n{outside}") fails Mistake { .. }
+}
+
+test "the mistake that's reported is the first of the earliest kind" {
+  expect read_truss("bar x\nload y\njoint first\njoint second") fails Mistake { line: 3, .. }
+  expect read_truss("tie first\nbar second") fails Mistake { line: 1, .. }
 }
 
 expect read_truss("") fails Mistake { line: none, message: "there are no bars or ties" }

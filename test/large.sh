@@ -21,3 +21,10 @@ test "$(grep -Ec ' tie +pushing ' out)" = 0
 
 # The bending moment at midspan is 0.001 * 5000² / 8, over a depth of 20 m.
 grep -Eq '^top2500 +bar +pushing +156\.250 ' out
+
+# With both ties gone from one panel, the girder folds there, and only its two supports stay put.
+grep -Ev '^tie (up|down)1234 ' girder > folding
+code=0
+"$PROGRAM" folding > out || code=$?
+test "$code" = 3
+test "$(grep -Ec '^[bt][0-9]+ +(sideways|vertically)' out)" = 10000
