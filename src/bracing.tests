@@ -56,3 +56,10 @@ test "forces that balance the probe don't count if only rounding lets them" {
     """)
   expect passes(truss, idle[..2], idle[..2]) == is_rigid
 }
+
+test "the probe has to balance to a hundred-thousandth of a kN" {
+  (error, is_accepted) = each((0.9e-5, true), (1.1e-5, false))
+  truss = sketch("joint A 0 0; joint B 1 0; support A pin; support B roller; bar AB A B s")
+  bracing = Bracing { prestress: [0.0], probe_forces: [probe(truss)[1].x + error] }
+  expect is_braced(truss, [0.0], bracing) == is_accepted
+}

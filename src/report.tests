@@ -8,3 +8,4 @@ test "a force that's too small to print doesn't read as zero" {
 }
 
 expect in_millimeters(-1e-9) == "0.000"
+expect [0.9999999999, 999.001].map(factor_text) == ["0.99", ">999"]

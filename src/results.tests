@@ -69,3 +69,9 @@ test "moving too far is reported ahead of an overload" {
   expect verdict_after(0.250001, 0.0, 126.0) == :moves_too_far(["a"])
   expect verdict_after(F64.nan(), 0.0, 1.0) == :moves_too_far(["a"])
 }
+
+test "every overloaded member is named, and no other" {
+  truss = sketch("joint A 0 0; joint B 1 0; bar a A B s; bar b A B s; tie c A B s")
+  rows = member_results(truss, [-126.0, 125.0, 126.0])
+  expect verdict(truss, rows, [vec2(0.0, 0.0), vec2(0.0, 0.0)]) == :overloaded(["a", "c"])
+}

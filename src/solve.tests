@@ -229,3 +229,12 @@ test "a joint is free or held by how far it's out of line, and the checks agree 
     """)
   expect moving(truss) == if is_free { "B:xy" } else { none }
 }
+
+test "a force counts down to a billionth of the largest" {
+  (load, is_idle) = each(("1.1e-9", false), ("0.9e-9", true))
+  truss = sketch("""
+    joint A 0 0; joint B 1 0; joint C -1 0; support A pin; support B roller; support C roller
+    bar AB A B s; bar AC A C s; load B 1 0; load C {load} 0
+    """)
+  expect solve(truss) is :stands(solution) and (solution.response.forces[1] == 0.0) == is_idle
+}
