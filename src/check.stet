@@ -33,6 +33,13 @@ pub fn check_truss(truss: Truss) -> Checked {
       and names_what_moves(truss, mechanism.joints, mechanism.motions)
   }
 
+  // A member's state is the sign of its force.
+  claim if succeeds and result is :solved(findings) {
+    every row in findings.members {
+      (row.state == :pulling) == (row.force > 0.0) and (row.state == :pushing) == (row.force < 0.0)
+    }
+  }
+
   // A tie is never reported as pushing.
   claim if succeeds and result is :solved(findings) {
     every row in findings.members { row.member.kind != :tie or row.state != :pushing }

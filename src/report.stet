@@ -6,8 +6,8 @@ import ./results { MemberResult, Verdict }
 import ./solve { Mechanism, MovingJoint, Solution }
 import ./truss { Truss, Vector }
 
-// Says that the cells are the member's own name, kind, state, force and margin. The state's word is
-// the one for that force, and the row is marked just when its margin isn't 1 or more.
+// Says that the cells are the member's own name, kind, state, force and margin, and that the row is
+// marked just when its margin isn't 1 or more.
 pub spec fn shows(cells: [Text], row: MemberResult) -> Bool {
   cells.size >= 4
     and cells[0] == row.member.name
@@ -150,6 +150,8 @@ pub fn refusal(truss: Truss, mechanism: Mechanism) -> Text {
 }
 
 fn joint_table(truss: Truss, joints: [MovingJoint]) -> Text {
+  claim result == unicode.format_table(joint_rows(truss, joints), [])
+
   unicode.format_table(joint_rows(truss, joints), [])
 }
 
