@@ -29,6 +29,8 @@
   times as long as it's deep counts as a mechanism. A slack tie only catches a movement that stretches
   it by a millionth, and a joint is only named if it moves a millionth as far as the one that moves
   most.
+- A movement that's only that free because two slight kinks multiply can be missed. The truss then
+  gets no forces and no joints are named, as one that can't be solved accurately.
 - A force below a billionth of the largest one counts as none, and its member is idle. If that would
   free a joint that's held taut by over a millionth of all the loads, the joint isn't named, and a
   truss with no other free joint can't be solved accurately.

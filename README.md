@@ -74,18 +74,44 @@ of 30 by 30 panels takes 5 s, and 50 by 50 nearly a minute. A truss that folds i
 places takes 40 s.
 
 ## How sure it is
-**Proved,** of the results that go to be printed:
+**Proved,** for any truss that the file is read as, and whatever forces the solver finds:
 - Every member appears exactly once, in order, with its own force. It's marked as pulling, pushing
   or idle by that force's sign.
-- A truss never holds while a margin is below 1, and only an idle member has no margin.
+- Each margin is the member's yield force, or its Euler load if it's pushing and that's lower,
+  divided by its force. Only an idle member has no margin.
+- A truss holds just when every margin is a number of 1 or more, and no member turns by more than
+  0.05 radians. So it never holds while a member's force is past yielding or buckling by more than a
+  trillionth.
+- The report begins with a table that has one row for each member, with its own name, kind, state,
+  force and margin. Its conclusion starts with HOLDS or FAILS, as the verdict says. A refusal's table
+  has one row for each joint that was found to move.
+- Once a truss is checked, the report on it is all that's printed, and the exit code is 0, 1 or 3 as
+  the verdict says, or 5 if a write fails. With no verdict, nothing goes to standard output, and the
+  exit code is 2 or 4. This leaves out `--help`, a mistake in the command line, and a closed pipe,
+  which ends the tool with 141.
 
-**Checked on every run,** and proved never to be skipped. If the check fails, the exit code is 4.
+The proofs stop at the rows' cells: writing out the numbers and lining up the columns are only
+tested. They don't say that the tool always reaches a verdict.
+
+**Checked on every run,** and proved never to be skipped. An answer that fails is never printed, and
+the exit code is 4. The checks share none of the solver's matrices. Apart from the first, it's only
+tested that they check what's said here.
 - No tie pushes, so none is ever marked as pushing.
-- The forces balance the loads at every joint, and agree with each member's stretch, to a millionth
-  of the largest force. The arithmetic of this part of the check is only tested.
+- No support moves. The forces balance the loads at every joint, and agree with each member's
+  stretch, to a millionth of the largest force.
+- A truss that gets forces can't move freely. The solver has to show forces that pull every idle tie
+  taut with no load, and forces that balance a fixed, random-looking load on every joint. A mechanism
+  could only pass if that load happened to drive it by almost nothing.
+- A refusal rests on movements that shift no support, change no bar's length, stretch no tie and
+  aren't resisted by the loads. Each may follow on from the ones before it. A bar may be off by a
+  ten-millionth of the whole movement's size, and a tie by a millionth more. A movement that fails
+  is left out, and at least one has to pass. It's proved that the joints named are just those that
+  these movements shift.
 
 **Only tested:**
-- Telling a mechanism from a truss that stands, which joints are named, and that the ties settle.
-  These and the forces are compared with a slow model on thousands of small trusses, and the model
+- That the ties settle and a verdict is reached, that a refusal leaves out no free joint, which ties
+  are called slack, and which joints have play. These, the forces and the movements are compared with
+  a slow model on 3,000 trusses and on generated ones, of 3 to 12 joints, on and off a grid. The model
   decides what can move in exact arithmetic.
-- The margins' formulas, reading the file, and the printed text.
+- Reading the file, including its units and each shape's area and inertia.
+- The rest of the printed text, such as the table of movements and the names in the last line.
