@@ -142,6 +142,16 @@ test "slack ties and the play that they leave are pointed out" with scenarios {
   })
 }
 
+const missing_post: [u8] = embed "../test/missing_post.truss"
+
+test "a truss fails if its play lets a member turn too far, and is shown there" with scenarios {
+  with_tool(() => {
+    run = run_command("", input: missing_post)
+    expect run.exit_code == 1 and run.stdout.ends_with("Members that turn: EF, FG.\n")
+    expect run.stdout.contains("\nSlack ties, which drop out: AF.\n")
+  })
+}
+
 test "a refusal names the ties that give way" with scenarios {
   with_tool(() => {
     run = run_command("", input: gable.replace("bar base", "tie base") + "load C 0 20")
