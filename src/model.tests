@@ -3,6 +3,8 @@
 import big { Integer }
 import random
 import vectors { vec2 }
+import ./check { check_truss }
+import ./samples { sketch }
 import ./solve { MovingJoint, Solution, solve }
 import ./truss { Joint, Material, Member, Section, Support, Truss }
 
@@ -296,7 +298,8 @@ fn Model.named_by(self, joints: [MovingJoint]) -> List<Bool> {
   is_named
 }
 
-fn Model.compare_solution(self, truss: Truss, solution: Solution) {
+// Returns every end of the play, or the one place where the truss rests if there's none.
+fn Model.rests(self, truss: Truss) -> List<Rest> {
   // Each choice has the ties that are left out, and the motions that the other members allow.
   var choices: List<(List<Size>, Motions)> = [([], @free_motions(truss))]
   for index, member in truss.members {
@@ -306,9 +309,13 @@ fn Model.compare_solution(self, truss: Truss, solution: Solution) {
     choices += without
   }
 
-  rests = choices
+  choices
     .filter(choice => choice.1.basis.is_empty())
     .filter_map(choice => @rest_without(truss, choice.0))
+}
+
+fn Model.compare_solution(self, truss: Truss, solution: Solution) {
+  rests = @rests(truss)
   expect not rests.is_empty()
   for index, force in solution.response.forces {
     expect force.is_near(rests[0].forces[index], 1e-6)
@@ -393,3 +400,67 @@ test "matches the model on many larger trusses of each kind" {
 
 // Without one of its ties this is a mechanism, though floats leave it a pivot of over 1e-9.
 expect compare(larger_truss(3868614001)) == :some_slack
+
+// 1 to 4 weighted posts, stayed to the ground and to each other, so that the play in each depends
+// on where the others are.
+fn stayed_posts(seed: Int) -> Truss {
+  var rng = random.new(seed)
+  count = rng.between(1, 4)
+  var text = "joint t0 0 0; support t0 pin; joint t{count + 1} 9 0; support t{count + 1} pin;"
+  for post in 1..=count {
+    text += "joint b{post} {post} 0; support b{post} pin; joint t{post} {post} {rng.between(1, 3)};"
+      + "bar post{post} b{post} t{post} s; load t{post} 0 {-100 * rng.between(0, 3)};"
+      + "tie left{post} t{post} t{rng.below(post)} s;"
+      + "tie right{post} t{post} t{rng.between(post + 1, count + 1)} s;"
+  }
+
+  sketch(text)
+}
+
+// Returns the most that any member turns, wherever the truss rests.
+fn Model.furthest_turn(self, truss: Truss) -> F64 {
+  var furthest = 0.0
+  for rest in @rests(truss) {
+    for member in truss.members {
+      span = truss.joints[member.to].at - truss.joints[member.from].at
+      var across = 0.0
+      for at, (joint, axis) in @unknowns {
+        part = rest.movements[at] * [-span.y, span.x][axis]
+        if joint == member.to { across += part }
+        if joint == member.from { across -= part }
+      }
+
+      furthest = max(furthest, across.abs() / span.length_squared())
+    }
+  }
+
+  furthest
+}
+
+// Scales the loads to just either side of the limit on turning. Returns whether there's play.
+fn compare_turning(truss: Truss) -> Bool {
+  :stands(solution) = solve(truss) else return false
+  if solution.play.is_empty() { return false }
+  furthest = Model(truss).furthest_turn(truss)
+  for turn in [0.04999, 0.05001] {
+    var scaled = copy truss
+    for edit joint in scaled.joints { joint.load = joint.load.scale(turn / furthest) }
+    expect check_truss(scaled) is :solved(findings)
+      and (findings.verdict is :moves_too_far(_)) == (turn > 0.05)
+  }
+
+  true
+}
+
+test "a truss moves too far just when it does at some end of its play" (seed: u32) {
+  set_time_limit(120s)
+  _ = compare_turning(stayed_posts(seed))
+  _ = compare_turning(larger_truss(seed))
+}
+
+test "many trusses move too far just when they do at some end of their play" {
+  set_time_limit(120s)
+  seeds = List.filled_by(500, seed => seed)
+  expect seeds.count(seed => compare_turning(stayed_posts(seed))) >= 100
+  expect seeds.count(seed => compare_turning(larger_truss(seed))) >= 10
+}
