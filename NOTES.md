@@ -37,7 +37,8 @@
 - A truss moves too far if any member turns by more than 0.05 radians, about 3°. It still gets its
   figures, but it fails.
 - Where there's play, the movements shown are those at one end of it. The forces are the same
-  throughout.
+  throughout. If a member turns too far at any end, the truss fails, and such an end is shown. If no
+  tie catches the play by a millionth, the truss can't be solved accurately.
 - A margin is printed rounded down, and one above 999 as `>999`. A margin of exactly 1 holds, and
   one that's under 1 by no more than a trillionth is rounding error, and counts as 1.
 - Only the first mistake in a file is reported, and statements are checked by kind, in the order of

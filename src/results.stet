@@ -2,10 +2,6 @@
 import math { pi }
 import ./truss { Member, Truss, Vector }
 
-// In radians. Past this, a member's direction is too far from the drawing for the forces to be
-// right.
-const largest_turn = 0.05
-
 pub type State = pulling | pushing | idle
 
 pub type FailureMode = yielding | buckling
@@ -66,17 +62,12 @@ pub fn verdict(truss: Truss, results: [MemberResult], movements: [Vector]) -> Ve
   }
 
   // This comes first, because the margins mean little once the shape has changed.
-  turned = truss.members.filter(member => not turn(truss, member, movements).abs() <= largest_turn)
+  turned = truss.members.filter(member => truss.turns_too_far(member, movements))
   if not turned.is_empty() { return :moves_too_far(turned.map(member => member.name)) }
 
   overloaded = results.filter(row => row.is_overloaded())
   if not overloaded.is_empty() { return :overloaded(overloaded.map(row => row.member.name)) }
   :holds
-}
-
-fn turn(truss: Truss, member: Member, movements: [Vector]) -> F64 {
-  span = truss.span(member)
-  span.cross(movements[member.to] - movements[member.from]) / span.length_squared()
 }
 
 pub fn member_results(truss: Truss, forces: [F64]) -> List<MemberResult> {

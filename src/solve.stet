@@ -3,6 +3,7 @@ import ./balance { is_sound }
 import ./bracing { Bracing, is_braced, probe }
 import ./folding { free_motions, moves_freely, slackens }
 import ./frame { Frame, Imprecise, least_motion }
+import ./play { end_past_limit }
 import ./ties { Role }
 import ./truss { Response, Truss, Vector }
 
@@ -70,17 +71,22 @@ pub fn solve(truss: Truss) -> Outcome {
     return :mechanism(refuse(truss, motions, unresisted.folded_ties))
   }
 
-  if not is_sound(truss, settled.response) { fail Imprecise {} }
+  // A truss that can move too far within its play is shown there, and so it's judged there.
+  loose = settled.play()
+  var response = settled.response
+  if end_past_limit(truss, response, loose) is some(movements) { response.movements = movements }
+
+  if not is_sound(truss, response) { fail Imprecise {} }
   bracing = Bracing {
     prestress: unresisted.prestress,
     probe_forces: frame.least_forces(probe(truss)),
   }
 
-  if not is_braced(truss, settled.response.forces, bracing) { fail Imprecise {} }
+  if not is_braced(truss, response.forces, bracing) { fail Imprecise {} }
   :stands(Solution {
-    response: settled.response,
-    slack_ties: settled.slack_ties(),
-    play: moving_joints(truss, settled.play()),
+    slack_ties: truss.idle_ties(response.forces).filter(tie => frame.is_shortened(tie, response)),
+    response,
+    play: moving_joints(truss, loose),
     bracing,
   })
 }

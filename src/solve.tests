@@ -215,6 +215,16 @@ test "a joint that its load holds taut isn't named, though rounding hides its ti
   expect moving(sketch(truss + "joint E 0 1; bar AE A E s")) == "E:x"
 }
 
+test "play that a tie only catches by under a millionth gets no forces" {
+  // The chord's two ties are all but in line, so next to nothing stops B from rising.
+  truss = sketch("""
+    section thin steel custom 30 1; joint A 0 0; joint B 3 0.000001; joint C 6 0; joint D 3 1
+    support A pin; support C pin; load D 0 -2
+    bar AD A D s; bar DC D C s; tie AB A B s; tie BC B C thin; tie BD B D s
+    """)
+  expect solve(truss) fails Imprecise {}
+}
+
 const two_kinks: [u8] = embed "../test/two_kinks.truss"
 
 test "a mechanism that the search for folds misses still gets no forces" {

@@ -80,7 +80,7 @@ pub fn Settled.play(self) -> List<List<Vector>> {
   without_slack.unresisted_folds().folds
 }
 
-pub fn Settled.slack_ties(self) -> List<Size> {
+fn Settled.slack_ties(self) -> List<Size> {
   members_where(@roles, (member, role) => role == :slack and @frame.is_shortened(member, @response))
 }
 

@@ -1,6 +1,10 @@
 // A truss as the builder drew it. Lengths are in m and forces in kN, with x to the right and y up.
 import vectors { Vec2 }
 
+// In radians. Past this, a member's direction is too far from the drawing for the forces to be
+// right.
+const largest_turn = 0.05
+
 pub type Vector = Vec2<F64>
 
 pub table Support | holds_x: Bool | holds_y: Bool {
@@ -44,6 +48,26 @@ pub fn Truss.direction(self, member: Member) -> Vector {
 // In kN for each m of stretch.
 pub fn Truss.stiffness(self, member: Member) -> F64 {
   member.section.material.modulus * member.section.area / @span(member).length()
+}
+
+// Returns how much longer the movements make the member.
+pub fn Truss.stretch(self, member: Member, movements: [Vector]) -> F64 {
+  @direction(member).dot(movements[member.to] - movements[member.from])
+}
+
+pub fn Truss.turns_too_far(self, member: Member, movements: [Vector]) -> Bool {
+  span = @span(member)
+  turn = span.cross(movements[member.to] - movements[member.from]) / span.length_squared()
+  not turn.abs() <= largest_turn
+}
+
+pub fn Truss.idle_ties(self, forces: [F64]) -> List<Size> {
+  var idle = List<Size>()
+  for index, member in @members {
+    if member.kind == :tie and forces[index] == 0.0 { idle.push(index) }
+  }
+
+  idle
 }
 
 // A movement for each joint, and a force for each member, which is positive if it pulls.
