@@ -152,6 +152,18 @@ test "a tie that has folded passes no load on to the rest" {
   expect moving(truss) == "D:x E:x"
 }
 
+test "a joint is named though the loads on a collapsing part could hold it taut" {
+  // The post under C is left out. As C falls, D can sway, and no load of its own stops it.
+  height = each(6, 8)
+  truss = sketch(
+    panel.replace("bar BC B C s;", "") + """
+      joint E 4 {height}; joint F 0 {height}; tie AC A C s; tie BD B D s; load E 0 -10
+      bar CE C E s; bar DF D F s; bar EF E F s; tie DE D E s; tie CF C F s
+      """
+  )
+  expect moving(truss) == "C:xy D:x E:xy F:x"
+}
+
 // A wall of 6 by 4 panels with some diagonals left out, as a list of statements.
 fn random_wall(edit rng: random.Rng) -> List<Text> {
   var lines: List<Text> = ["section thin steel rod 6", "support j0_0 pin", "support j6_0 roller"]
