@@ -362,15 +362,16 @@ fn compare(truss: Truss) -> Case {
       }
 
       // A collapse could drag along a part that its own load holds taut, which isn't named. So
-      // here, all that's named has to be free, and holding it has to leave nothing else free.
-      var held = copy motions
+      // here, all that's named has to be free, and the rest has to be held by its own loads alone.
+      var rest = copy model
       for column in 0..size {
         if not is_named[column] { continue }
         expect is_free[column]
-        held.hold(model.unit(column))
+        rest.loads[column] = 0
       }
 
-      expect every column in 0..size { not held.can_vary(model.unit(column)) }
+      left = rest.free_motions(truss)
+      expect every column in 0..size { is_named[column] or not left.can_vary(model.unit(column)) }
       :driven_fold
     }
   }
