@@ -22,15 +22,17 @@
 ## Other rules
 - A tie that's idle can't brace against a movement that would shorten it. So a panel with one
   diagonal tie and no shear is refused, while any shear that pulls the tie lets it stand.
-- A refusal names every joint that's free, apart from one that its own load holds taut and that only
-  a collapse elsewhere would drag along.
+- A refusal names every joint that's free, apart from a part that its own loads hold taut and that
+  only a collapse elsewhere would drag along. Where a truss can collapse in several ways, the order
+  of the file can change whether such a part is named, and which ties are listed as going slack.
 - A movement that stretches the members by less than about a hundred-millionth of its own size is
   free. So joints that are in line but for rounding count as in line, and a girder that's some 20,000
   times as long as it's deep counts as a mechanism. A slack tie only catches a movement that stretches
   it by a millionth, and a joint is only named if it moves a millionth as far as the one that moves
   most.
 - A movement that's only that free because two slight kinks multiply can be missed. The truss then
-  gets no forces and no joints are named, as one that can't be solved accurately.
+  gets no forces and no joints are named, as one that can't be solved accurately. If it's refused for
+  another movement, such kinks can keep a free joint from being named.
 - A force below a billionth of the largest one counts as none, and its member is idle. If that would
   free a joint that's held taut by over a millionth of all the loads, the joint isn't named, and a
   truss with no other free joint can't be solved accurately.

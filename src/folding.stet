@@ -32,6 +32,12 @@ pub fn free_motions(truss: Truss, motions: [List<Vector>]) -> List<List<Vector>>
   motions.filter(motion => folding.follow(truss, motion))
 }
 
+// Returns true if the loads drive any of the motions that the truss can make.
+pub fn collapses(truss: Truss, motions: [List<Vector>]) -> Bool {
+  var folding = Folding(truss)
+  motions.any(motion => folding.follow(truss, motion) and folding.is_driven)
+}
+
 pub fn slackens(truss: Truss, motion: [Vector], tie: Member) -> Bool {
   truss.direction(tie).dot(motion[tie.to] - motion[tie.from]) < -least_shortening
 }

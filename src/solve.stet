@@ -1,7 +1,7 @@
 // Decides whether a truss stands, and finds its forces if it does.
 import ./balance { is_sound }
 import ./bracing { Bracing, is_braced, probe }
-import ./folding { free_motions, moves_freely, slackens }
+import ./folding { collapses, free_motions, moves_freely, slackens }
 import ./frame { Frame, Imprecise, least_motion }
 import ./play { end_past_limit }
 import ./ties { Role }
@@ -62,13 +62,13 @@ pub fn solve(truss: Truss) -> Outcome {
       and names_what_moves(truss, mechanism.joints, mechanism.motions)
   }
 
-  roles = truss.members.map(member => if member.kind == :tie { Role.engaged } else { Role.bar })
   frame = Frame(truss)
-  settled = ties.settle(frame, roles, truss.joints.map(joint => joint.load))
+  settled = ties.settle(frame, first_roles(truss), truss.joints.map(joint => joint.load))
   unresisted = settled.unresisted_folds()
   motions = settled.folds + unresisted.folds
   if not motions.is_empty() {
-    return :mechanism(refuse(truss, motions, unresisted.folded_ties))
+    all_motions = with_hidden_folds(truss, motions, unresisted.folded_ties)
+    return :mechanism(refuse(truss, all_motions, unresisted.folded_ties))
   }
 
   // A truss that can move too far within its play is shown there, and so it's judged there.
@@ -89,6 +89,42 @@ pub fn solve(truss: Truss) -> Outcome {
     play: moving_joints(truss, loose),
     bracing,
   })
+}
+
+fn first_roles(truss: Truss) -> List<Role> {
+  truss.members.map(member => if member.kind == :tie { Role.engaged } else { Role.bar })
+}
+
+// The search holds each fold with a support that isn't really there. That lets the loads on a
+// collapsing part pull other ties taut, and hide their folds. So this takes those loads off and
+// searches on, until all that's left is held by its own loads.
+fn with_hidden_folds(
+  truss: Truss,
+  take folds: List<List<Vector>>,
+  take folded_ties: List<Size>,
+) -> List<List<Vector>> {
+  if not collapses(truss, folds) { return folds }
+
+  var frame = Frame(truss), roles = first_roles(truss), all_folds = List<List<Vector>>()
+  var loads = truss.joints.map(joint => joint.load)
+  loop {
+    loads_before = copy loads
+    for moving in moving_joints(truss, folds) {
+      if moving.in_x { loads[moving.joint].x = 0.0 }
+      if moving.in_y { loads[moving.joint].y = 0.0 }
+    }
+
+    for motion in folds { frame.hold(motion) }
+    for tie in folded_ties { roles[tie] = :gone }
+    all_folds.append(folds)
+    if loads == loads_before { return all_folds }
+
+    // If floats can't solve what's left, the folds so far still call for a refusal.
+    settled = ties.settle(copy frame, copy roles, loads) catch Imprecise(_) { return all_folds }
+    unresisted = settled.unresisted_folds() catch Imprecise(_) { return all_folds }
+    folds = settled.folds + unresisted.folds
+    folded_ties = unresisted.folded_ties
+  }
 }
 
 fn refuse(truss: Truss, take motions: List<List<Vector>>, folded_ties: [Size]) -> Mechanism {

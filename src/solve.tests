@@ -164,6 +164,12 @@ test "a joint is named though the loads on a collapsing part could hold it taut"
   expect moving(truss) == "C:xy D:x E:xy F:x"
 }
 
+test "a load that a loose hanger still carries keeps holding a tie taut" {
+  // H can swing. Either its load doesn't drive that, or the swing is square to the pull on C.
+  (hanger, named) = each(("joint H 6 1; load H 2 -2", "H:xy"), ("joint H 6 3; load H 2 -2", "H:y"))
+  expect moving(sketch(panel + "tie AC A C s; bar CH C H s; {hanger}")) == named
+}
+
 // A wall of 6 by 4 panels with some diagonals left out, as a list of statements.
 fn random_wall(edit rng: random.Rng) -> List<Text> {
   var lines: List<Text> = ["section thin steel rod 6", "support j0_0 pin", "support j6_0 roller"]
@@ -235,6 +241,12 @@ test "play that a tie only catches by under a millionth gets no forces" {
     bar AD A D s; bar DC D C s; tie AB A B s; tie BC B C thin; tie BD B D s
     """)
   expect solve(truss) fails Imprecise {}
+}
+
+const kinked_chord: [u8] = embed "../test/kinked_chord.truss"
+
+test "a truss that collapses is refused, though the search for more folds can't be finished" {
+  expect solve(parse.read_truss(kinked_chord)) is :mechanism(found) and found.joints.size == 26
 }
 
 const two_kinks: [u8] = embed "../test/two_kinks.truss"
