@@ -28,3 +28,8 @@ code=0
 "$PROGRAM" folding > out || code=$?
 test "$code" = 3
 test "$(grep -Ec '^[bt][0-9]+ +(sideways|vertically)' out)" = 10000
+
+# With no load, every tie is idle. That should take about a second too, and not minutes.
+grep -v '^load ' girder > unloaded
+timeout 30 "$PROGRAM" unloaded > out
+test "$(grep -Ec ' (bar|tie) +idle ' out)" = 25001
