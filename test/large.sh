@@ -33,3 +33,11 @@ test "$(grep -Ec '^[bt][0-9]+ +(sideways|vertically)' out)" = 10000
 grep -v '^load ' girder > unloaded
 timeout 30 "$PROGRAM" unloaded > out
 test "$(grep -Ec ' (bar|tie) +idle ' out)" = 25001
+
+# The same goes for a load that leaves all, most or none of the panels idle, on a span or overhang.
+for roller in b5000 b100; do
+  for load in 't0 0 -1' 't50 0 -0.01' 'b5000 1 0'; do
+    { sed "s/^support b5000/support $roller/" unloaded; echo "load $load"; } > loaded
+    timeout 30 "$PROGRAM" loaded > out || { echo "$roller, load $load: exit code $?"; exit 1; }
+  done
+done
