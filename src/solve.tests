@@ -251,8 +251,14 @@ test "a truss that collapses is refused, though the search for more folds can't 
 
 const two_kinks: [u8] = embed "../test/two_kinks.truss"
 
+test "a mechanism that's made of two slight kinks has its joints named" {
+  expect moving(parse.read_truss(two_kinks)) == "j0_1:x j1_0:y j1_1:xy j1_2:y j2_1:x j2_2:x"
+}
+
+const kinked_roof: [u8] = embed "../test/kinked_roof.truss"
+
 test "a mechanism that the search for folds misses still gets no forces" {
-  expect solve(parse.read_truss(two_kinks)) fails Imprecise {}
+  expect solve(parse.read_truss(kinked_roof)) fails Imprecise {}
 }
 
 test "a joint is free or held by how far it's out of line, and the checks agree on both sides" {

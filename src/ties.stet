@@ -7,6 +7,10 @@
 import ./frame { Frame, Imprecise, least_motion }
 import ./truss { Response, Vector }
 
+// In kN. A pinched tie that pushes by less than its pinch of 1 kN still pulls on the whole, so it
+// needn't be released.
+const push_under_pinch = 0.99
+
 // A tie is `gone` for good once the truss has folded in a way that slackens it.
 pub table Role | is_in_place: Bool {
   bar          | true
@@ -24,7 +28,12 @@ pub type Settled {
   pub readonly folds: List<List<Vector>>,
 }
 
-pub fn settle(take frame: Frame, take roles: List<Role>, loads: [Vector]) -> Settled {
+pub fn settle(
+  take frame: Frame,
+  take roles: List<Role>,
+  loads: [Vector],
+  allowed_push: F64 = 0.0,
+) -> Settled {
   // First come the motions that are free before any tie is released.
   var folds = List<List<Vector>>()
   while frame.free_motion(in_place(roles)) is some(motion) {
@@ -35,7 +44,7 @@ pub fn settle(take frame: Frame, take roles: List<Role>, loads: [Vector]) -> Set
   var state = Settled { response: frame.carry(in_place(roles), loads), frame, roles, folds }
   var seen = Set<List<Role>>(), batch = 1
   loop {
-    pushing = state.pushing_ties()
+    pushing = state.pushing_ties(allowed_push)
     if pushing.is_empty() { return state }
     if not seen.add(state.roles) { fail Imprecise {} }  // Only rounding can bring a state back.
     batch = 2 * state.release(pushing.first_items(batch))
@@ -43,7 +52,8 @@ pub fn settle(take frame: Frame, take roles: List<Role>, loads: [Vector]) -> Set
   }
 }
 
-// If there are no folds, the forces in `prestress` balance each other, with every idle tie pulling.
+// If there are no folds, the forces in `prestress` balance each other, with every idle tie pulling
+// 1 kN or more.
 pub data Pinched { folds: List<List<Vector>>, folded_ties: List<Size>, prestress: List<F64> }
 
 // Finds the folds that the loads neither drive nor resist: those that keep the length of every bar
@@ -59,11 +69,13 @@ pub fn Settled.unresisted_folds(self) -> Pinched {
   loop {
     roles = state.roles.map(role => if role == :slack { Role.engaged } else { role })
     idle = members_where(roles, (_, role) => role == :engaged)
-    pinched = settle(copy state.frame, roles, state.frame.pinch(idle))
+    pinched = settle(copy state.frame, roles, state.frame.pinch(idle), push_under_pinch)
     if pinched.folds.is_empty() {
       // A pinch acts on the joints just as its tie would, if that pulled 1 kN harder.
       var prestress = pinched.response.forces
       for tie in idle { prestress[tie] += 1.0 }
+      least_pull = idle.map(tie => prestress[tie]).min() else 1.0
+      for edit force in prestress { force /= least_pull }
       return Pinched { folded_ties: state.folded_ties(), folds: state.folds, prestress }
     }
 
@@ -87,9 +99,9 @@ fn Settled.slack_ties(self) -> List<Size> {
 fn Settled.folded_ties(self) -> List<Size> { members_where(@roles, (_, role) => role == :gone) }
 
 // The tie that pushes hardest comes first.
-fn Settled.pushing_ties(self) -> List<Size> {
+fn Settled.pushing_ties(self, allowed_push: F64) -> List<Size> {
   forces = @response.forces
-  members_where(@roles, (member, role) => role == :engaged and forces[member] < 0.0)
+  members_where(@roles, (member, role) => role == :engaged and forces[member] < -allowed_push)
     .sorted_by(tie => forces[tie])
 }
 
