@@ -121,6 +121,11 @@ test "a tie that no load holds taut doesn't brace a panel by itself" {
   expect moving(sketch(panel + "tie AC A C s; tie AC2 A C s")) == "C:x D:x"
 }
 
+test "loads that cancel out don't hold a tie taut" {
+  truss = sketch(panel + "tie AC A C s; load D 0.1 0; load D 0.2 0; load D -0.3 0")
+  expect moving(truss) == "C:x D:x"
+}
+
 test "an unloaded joint needs ties all around it" {
   two_ties = """
     joint A -4 3; joint B 4 3; joint C 0 -5; joint O 0 0; support A pin; support B pin; support C pin
