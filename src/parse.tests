@@ -27,6 +27,21 @@ test "reads a file that was saved on Windows" {
   expect read_truss("\u{feff}" + sample.replace("\n", "\r\n")) == read_truss(sample)
 }
 
+type Newtons = Int where -1_000_000 <= it <= 1_000_000
+
+test "a joint's loads add up as they do on paper" (parts: List<Newtons>) {
+  total = each(-1, 0, 1)
+  var text: Text = sample
+  var loads: List<Int> = parts.map(part => Int(part))
+  loads.push(total - loads.sum())
+  for newtons in loads { text += "\nload A {newtons}e-3 {-newtons}e-3" }
+
+  load = read_truss(text).joints[0].load
+  for found in [load.x, -load.y] {
+    expect found.is_near(F64(total) / 1000.0, 1e-9) and (found == 0.0) == (total == 0)
+  }
+}
+
 test "each shape has its handbook area and inertia" {
   (shape, area, inertia) = each(
     ("rod 20", 314.16, 7853.98),
