@@ -36,6 +36,7 @@
 - A force below a billionth of the largest one counts as none, and its member is idle. If that would
   free a joint that's held taut by over a millionth of all the loads, the joint isn't named, and a
   truss with no other free joint can't be solved accurately.
+- Loads on one joint that cancel but for rounding count as no load.
 - A truss moves too far if any member turns by more than 0.05 radians, about 3°. It still gets its
   figures, but it fails.
 - Where there's play, the movements shown are those at one end of it. The forces are the same

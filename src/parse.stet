@@ -1,7 +1,7 @@
 // Reads a truss file, whose format README.md describes, and converts its units to m and kN.
 import math { pi }
 import vectors { vec2 }
-import ./truss { Joint, Kind, Material, Member, Section, Support, Truss }
+import ./truss { Joint, Kind, Material, Member, Section, Support, Truss, Vector }
 
 // The line is none for a mistake in the file as a whole.
 pub data Mistake { line: Int?, message: Text }
@@ -88,6 +88,7 @@ type Draft {
   sections: Map<Text, Section> = Map(),
   joint_positions: Map<Text, Size> = Map(),
   member_positions: Map<Text, Size> = Map(),
+  loads_by_joint: Map<Size, List<Vector>> = Map(),
 }
 
 fn Draft.add_material(edit self, statement: Statement) {
@@ -132,8 +133,15 @@ fn Draft.add_support(edit self, statement: Statement) {
 
 fn Draft.add_load(edit self, statement: Statement) {
   [name, x, y] = statement.words else fail statement.wrong_form()
-  edit joint = @truss.joints[statement.look_up(@joint_positions, "joint", name)]
-  joint.load += vec2(statement.number(x), statement.number(y))
+  joint = statement.look_up(@joint_positions, "joint", name)
+  @loads_by_joint.get_or_insert(joint, []).push(vec2(statement.number(x), statement.number(y)))
+}
+
+// Loads that cancel come to exactly 0, since even what rounding leaves could hold a tie taut.
+fn net_load(parts: [F64]) -> F64 {
+  total = parts.sum()
+  rounding = F64(parts.size) * F64.epsilon() * parts.sum(part => part.abs())
+  if total.abs() <= rounding { 0.0 } else { total }
 }
 
 fn Draft.add_member(edit self, statement: Statement, kind: Kind) {
@@ -190,6 +198,11 @@ pub fn read_truss(input: [u8]) -> Truss {
       :bar => draft.add_member(statement, :bar)
       :tie => draft.add_member(statement, :tie)
     }
+  }
+
+  for joint, loads in draft.loads_by_joint {
+    draft.truss.joints[joint].load =
+      vec2(net_load(loads.map(load => load.x)), net_load(loads.map(load => load.y)))
   }
 
   if draft.truss.members.is_empty() {
