@@ -27,6 +27,10 @@ test "reads a file that was saved on Windows" {
   expect read_truss("\u{feff}" + sample.replace("\n", "\r\n")) == read_truss(sample)
 }
 
+test "a comment ends at a lone carriage return" {
+  expect read_truss(sample + "\n# snow\rload B 0 -100\r").joints[1].load.y == -105.0
+}
+
 type Newtons = Int where -1_000_000 <= it <= 1_000_000
 
 test "a joint's loads add up as they do on paper" (parts: List<Newtons>) {
