@@ -31,6 +31,19 @@ test "a comment ends at a lone carriage return" {
   expect read_truss(sample + "\n# snow\rload B 0 -100\r").joints[1].load.y == -105.0
 }
 
+table Ending | text: Str {
+  lf         | "\n"
+  cr_lf      | "\r\n"
+  cr         | "\r"
+}
+
+test "any mix of line endings gives the same truss and line numbers" (endings: [Ending; 11]) {
+  var text = ""
+  for index, line in sample.lines() { text += "{line} # note{endings[index].text}" }
+  expect read_truss(text) == read_truss(sample)
+  expect read_truss(text + "joint") fails Mistake { line: 12, .. }
+}
+
 type Newtons = Int where -1_000_000 <= it <= 1_000_000
 
 test "a joint's loads add up as they do on paper" (parts: List<Newtons>) {
