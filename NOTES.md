@@ -46,6 +46,7 @@
   one that's under 1 by no more than a trillionth is rounding error, and counts as 1.
 - Only the first mistake in a file is reported, and statements are checked by kind, in the order of
   README.md's table.
+- A line ends with LF, CR LF or a lone CR.
 - Names are case-sensitive, and have no spaces or `#`. Bars and ties share one set of names.
 - A joint has at most one support, and a file needs at least one member. Two joints may be in the same
   place if no member joins them, and members that cross aren't joined.

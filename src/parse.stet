@@ -182,9 +182,10 @@ fn statements(text: Str) -> List<Statement> {
 
 pub fn read_truss(input: [u8]) -> Truss {
   text = input.utf8() else fail Mistake { line: none, message: "the file isn't UTF-8 text" }
+  plain = text.trim_prefix("\u{feff}").replace("\r\n", "\n").replace("\r", "\n")
 
   // Bars and ties sort as one kind, so that members keep the order that they have in the file.
-  var in_order = statements(text.trim_prefix("\u{feff}"))
+  var in_order = statements(plain)
   in_order.sort_by(statement => min(Int(statement.keyword), Int(Keyword.bar)))
 
   var draft = Draft {}
