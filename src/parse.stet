@@ -1,5 +1,5 @@
 // Reads a truss file, whose format README.md describes, and converts its units to m and kN.
-import math { pi }
+import math { exact_sum, pi }
 import vectors { vec2 }
 import ./truss { Joint, Kind, Material, Member, Section, Support, Truss, Vector }
 
@@ -139,8 +139,8 @@ fn Draft.add_load(edit self, statement: Statement) {
 
 // Loads that cancel come to exactly 0, since even what rounding leaves could hold a tie taut.
 fn net_load(parts: [F64]) -> F64 {
-  total = parts.sum()
-  rounding = F64(parts.size) * F64.epsilon() * parts.sum(part => part.abs())
+  total = exact_sum(parts)
+  rounding = F64.epsilon() * parts.sum(part => part.abs())
   if total.abs() <= rounding { 0.0 } else { total }
 }
 

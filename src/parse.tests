@@ -59,6 +59,16 @@ test "a joint's loads add up as they do on paper" (parts: List<Newtons>) {
   }
 }
 
+test "rounding doesn't build up over many loads on one joint" {
+  loads = "\nload A 994.77 0".repeat(66)
+    + "\nload A 0.12 0\nload A 931.645 0"
+    + "\nload A 932.555 0\nload A -0.001 0\nload A 0.256 0".repeat(2)
+    + "\nload A 978.305 0\nload A -0.001 0\nload A 0.256 0".repeat(4)
+    + "\nload A 994.77 0".repeat(159)
+  expect read_truss(sample + loads + "\nload A -230534.874 0").joints[0].load.x
+    .is_near(0.001, 1e-10)
+}
+
 test "each shape has its handbook area and inertia" {
   (shape, area, inertia) = each(
     ("rod 20", 314.16, 7853.98),
