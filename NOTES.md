@@ -8,6 +8,17 @@
 - **Do the loads count in deciding what can move?** A weight that hangs from two ties could be
   lifted without stretching either. Here a movement that the loads resist isn't free, so that truss
   is solved. The same truss with no load is refused.
+- **Should a shallow arch fail if it would snap through?** Two bars of steel `tube 60 4`, rising 20 mm
+  over a 2 m span, hold 5 kN here with a margin of 1.32, though the crown is shown 42 mm down. They'd
+  really snap through at about 0.5 kN. README.md says that this is left out. Catching it would take
+  a check on the stability of the whole frame.
+- **Should a joint that's only held by a slight kink be refused?** If a joint between two bars is in
+  line to the millimeter and nothing else holds it, the truss holds so long as no force bends that
+  kink. Drawn exactly in line, it's refused. The alternative is to count a millimeter or so as in line.
+- **Should there be a limit on stretch, as there is on turning?** A rubber block can be shown squashed
+  by more than its own length, and still hold. Steel and timber yield long before that.
+- **Should a refusal single out the tie that starts a collapse?** With one tie the wrong way round in
+  a girder, it also lists sound ties that could go slack once the girder is falling.
 
 ## Rules that must always hold
 1. A truss that can move without stretching a member is refused, gets no forces, and I'm told which

@@ -69,9 +69,9 @@ through of the frame as a whole.
 | 4 | It can't be solved accurately, and gets no forces |
 | 5 | The output couldn't be written |
 
-A cross-tied girder of 25,000 members takes about a second. Wide meshes are slower: a cross-tied wall
-of 30 by 30 panels takes 5 s, and 50 by 50 nearly a minute. A truss that folds in 3,000 separate
-places takes 40 s.
+A cross-tied girder of 25,000 members usually takes about a second. Wide meshes are slower: a
+cross-tied wall of 30 by 30 panels takes 2 to 20 s, and 50 by 50 up to 4 minutes. A truss that folds
+or has play in 1,000 separate places takes up to 15 s, and in several thousand, minutes.
 
 ## How sure it is
 **Proved,** for any truss that the file is read as, and whatever forces the solver finds:
@@ -80,8 +80,8 @@ places takes 40 s.
 - Each margin is the member's yield force, or its Euler load if it's pushing and that's lower,
   divided by its force. Only an idle member has no margin.
 - A truss holds just when every margin is a number of 1 or more, and no member turns by more than
-  0.05 radians. So it never holds while a member's force is past yielding or buckling by more than a
-  trillionth.
+  0.05 radians in the movements shown. So it never holds while a member's force is past yielding or
+  buckling by more than a trillionth.
 - The report begins with a table that has one row for each member, with its own name, kind, state,
   force and margin. Its conclusion starts with HOLDS or FAILS, as the verdict says. A refusal's table
   has one row for each joint that was found to move.
@@ -99,11 +99,13 @@ tested that they check what's said here.
 - No tie pushes, so none is ever marked as pushing.
 - No support moves. The forces balance the loads at every joint, and agree with each member's
   stretch, to a millionth of the largest force.
-- A truss that gets forces can't move freely. The solver has to show forces that pull every idle tie
-  taut with no load, and forces that balance a fixed, random-looking load on every joint. A mechanism
-  could only pass if that load happened to drive it by almost nothing.
+- A truss that gets forces can't move freely, apart from play that a slack tie catches. The solver
+  has to show forces that pull every idle tie taut with no load, and forces that balance a fixed,
+  random-looking load on every joint. A mechanism could only pass if that load happened to drive it
+  by almost nothing.
 - A refusal rests on movements that shift no support, change no bar's length, stretch no tie and
-  aren't resisted by the loads. Each may follow on from the ones before it. A bar may be off by a
+  aren't resisted by the loads. Each follows on from the ones before it, so it may take up a tie that
+  they slackened, or go against the loads once they've driven a collapse. A bar may be off by a
   ten-millionth of the whole movement's size, and a tie by a millionth more. A movement that fails
   is left out, and at least one has to pass. It's proved that the joints named are just those that
   these movements shift.
@@ -113,5 +115,7 @@ tested that they check what's said here.
   are called slack, and which joints have play. These, the forces and the movements are compared with
   a slow model on 3,000 trusses and on generated ones, of 3 to 12 joints, on and off a grid. The model
   decides what can move in exact arithmetic.
+- That no member turns too far anywhere else in the play of a truss that holds. The model tries every
+  end of the play.
 - Reading the file, including its units and each shape's area and inertia.
 - The rest of the printed text, such as the table of movements and the names in the last line.
