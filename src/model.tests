@@ -465,3 +465,90 @@ test "many trusses move too far just when they do at some end of their play" {
   expect seeds.count(seed => compare_turning(stayed_posts(seed))) >= 100
   expect seeds.count(seed => compare_turning(larger_truss(seed))) >= 10
 }
+
+// Returns true if the sum that README.md gives is above zero for every movement, with each force
+// multiplied by `scale`. It writes that sum out as a full matrix, and looks at its pivots.
+fn Model.is_steady(self, truss: Truss, forces: [F64], scale: F64) -> Bool {
+  size = @unknowns.size
+  var rows = List.filled(size, List.filled(size, 0.0))
+  for index, member in truss.members {
+    span = truss.joints[member.to].at - truss.joints[member.from].at
+    length = span.length()
+    signs = @unknowns.map(((joint, _)) => if joint == member.to {
+      1.0
+    } else if joint == member.from {
+      -1.0
+    } else {
+      0.0
+    })
+
+    stretch = List.filled_by(size, at => signs[at] * [span.x, span.y][@unknowns[at].1] / length)
+    shift = List.filled_by(size, at => signs[at] * [-span.y, span.x][@unknowns[at].1] / length)
+    var ea = member.section.material.modulus * member.section.area
+    if member.kind == :tie and forces[index] == 0.0 { ea /= 2.0 }
+    for i in 0..size {
+      if signs[i] == 0.0 { continue }
+      for j in 0..size {
+        rows[i][j] += ea / length * stretch[i] * stretch[j]
+          + 10.0 * scale * forces[index] / length * shift[i] * shift[j]
+      }
+    }
+  }
+
+  for pivot in 0..size {
+    if rows[pivot][pivot] <= 0.0 { return false }
+    for i in pivot + 1..size {
+      share = rows[i][pivot] / rows[pivot][pivot]
+      for j in pivot..size { rows[i][j] -= share * rows[pivot][j] }
+    }
+  }
+
+  true
+}
+
+// Scales the loads to just either side of the limit on steadiness, with members that are too strong
+// to fail. Returns whether that limit comes before the one on turning, and so decides the verdict.
+fn compare_steadiness(truss: Truss) -> Bool {
+  :stands(solution) = solve(truss) else return false
+  model = Model(truss)
+  var steady = 1e-12, unsteady = 1e6
+  if model.is_steady(truss, solution.response.forces, unsteady) { return false }
+  while unsteady > 1.00001 * steady {
+    middle = (steady * unsteady).sqrt()
+    if model.is_steady(truss, solution.response.forces, middle) {
+      steady = middle
+    } else {
+      unsteady = middle
+    }
+  }
+
+  for (scale, holds) in [(0.9999 * steady, true), (1.0001 * unsteady, false)] {
+    var scaled = copy truss
+    for edit joint in scaled.joints { joint.load = joint.load.scale(scale) }
+    for edit member in scaled.members {
+      member.section.material.yield_stress = 1e30
+      member.section.inertia = 1e30
+    }
+
+    :solved(findings) = check_truss(scaled) else panic("scaling the loads frees nothing")
+    if findings.verdict is :moves_too_far(_) { return false }
+    expect (findings.verdict is :holds) == holds
+  }
+
+  true
+}
+
+test "a truss that's otherwise sound holds just when it's steady" (seed: u32) {
+  set_time_limit(120s)
+  _ = compare_steadiness(small_truss(seed))
+  _ = compare_steadiness(larger_truss(seed))
+  _ = compare_steadiness(stayed_posts(seed))
+}
+
+test "many trusses that are otherwise sound hold just when they're steady" {
+  set_time_limit(120s)
+  seeds = List.filled_by(500, seed => seed)
+  expect seeds.count(seed => compare_steadiness(small_truss(seed))) >= 25
+  expect seeds.count(seed => compare_steadiness(larger_truss(seed))) >= 25
+  expect seeds.count(seed => compare_steadiness(stayed_posts(seed))) >= 25
+}
