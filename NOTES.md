@@ -8,10 +8,6 @@
 - **Do the loads count in deciding what can move?** A weight that hangs from two ties could be
   lifted without stretching either. Here a movement that the loads resist isn't free, so that truss
   is solved. The same truss with no load is refused.
-- **Should a shallow arch fail if it would snap through?** Two bars of steel `tube 60 4`, rising 20 mm
-  over a 2 m span, hold 5 kN here with a margin of 1.32, though the crown is shown 42 mm down. They'd
-  really snap through at about 0.5 kN. README.md says that this is left out. Catching it would take
-  a check on the stability of the whole frame.
 - **Should a joint that's only held by a slight kink be refused?** If a joint between two bars is in
   line to the millimeter and nothing else holds it, the truss holds so long as no force bends that
   kink. Drawn exactly in line, it's refused. The alternative is to count a millimeter or so as in line.
@@ -29,6 +25,8 @@
 5. The forces balance my loads at every joint, and agree with how far each member stretches.
 6. A member that would yield or buckle is never passed as safe.
 7. A mistake in my file is pointed out, and never guessed at.
+8. A frame that isn't steady is never passed, however small a part of the truss is at fault.
+9. A steady frame is never failed as unsteady, even if it has slack ties or play.
 
 ## Other rules
 - A tie that's idle can't brace against a movement that would shorten it. So a panel with one
@@ -50,6 +48,9 @@
 - Loads on one joint that cancel but for rounding count as no load.
 - A truss moves too far if any member turns by more than 0.05 radians, about 3°. It still gets its
   figures, but it fails.
+- A shallow arch that would snap through fails, as any frame does that isn't steady. The last line
+  gives one reason: moving too far comes first, then an overload, and then not being steady. Within
+  rounding of the limit on steadiness, either verdict will do.
 - Where there's play, the movements shown are those at one end of it. The forces are the same
   throughout. If a member turns too far at any end, the truss fails, and such an end is shown. If no
   tie catches the play by a millionth, the truss can't be solved accurately.

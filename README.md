@@ -56,14 +56,29 @@ Write one statement on each line, in any order. `#` starts a comment. x is to th
 A margin is the force at which a member fails, divided by the force that it carries, so below 1 it's
 overloaded. A pushing bar fails at its yield force or its Euler load, whichever is lower.
 
-This is for sketches. It applies no safety factors, and takes bars to be perfectly straight, so a
-real strut buckles sooner. It leaves out the members' own weight, and the buckling or snapping
-through of the frame as a whole.
+A frame can also fail as a whole while every member is sound: a shallow arch snaps through, and a
+slender mast bows. So it has to be *steady*: with ten times its forces in the members, it must still
+spring back from any small nudge. A member that's pushing drives a nudged joint further out of line,
+while one that's pulling draws it back, and every member resists a change in its length. Exactly,
+this has to add up to more than zero over the members, for every movement that the supports allow:
+
+    E*A/L * stretch² + 10 * force/L * shift²
+
+L is the member's drawn length, and its force is negative if it pushes. `stretch` is how far its ends
+move apart along it, and `shift` is how far one end moves across it, relative to the other. A frame
+that isn't steady keeps its figures, but fails.
+
+An idle tie resists one way only, so it counts with half its E*A. That's the rule's limit: the tie is
+counted even where the collapse would only slacken it further. So if a frame relies on idle ties,
+see that they brace it in both directions.
+
+This is for sketches. It applies no safety factors to the members, and takes bars to be perfectly
+straight, so a real strut buckles sooner. It leaves out the members' own weight.
 
 | Exit code | Meaning |
 |-|-|
 | 0 | It holds |
-| 1 | A member is overloaded, or the truss moves too far for the figures to be trusted |
+| 1 | A member is overloaded, or the truss moves too far or isn't steady, so its figures can't be trusted |
 | 2 | The command line or the file has a mistake, or the file can't be read |
 | 3 | It's a mechanism, and gets no forces |
 | 4 | It can't be solved accurately, and gets no forces |
@@ -79,9 +94,10 @@ or has play in 1,000 separate places takes up to 15 s, and in several thousand, 
   or idle by that force's sign.
 - Each margin is the member's yield force, or its Euler load if it's pushing and that's lower,
   divided by its force. Only an idle member has no margin.
-- A truss holds just when every margin is a number of 1 or more, and no member turns by more than
-  0.05 radians in the movements shown. So it never holds while a member's force is past yielding or
-  buckling by more than a trillionth.
+- A truss holds just when every margin is a number of 1 or more, no member turns by more than 0.05
+  radians in the movements shown, and it passes the check of steadiness under the forces shown. So it
+  never holds while a member's force is past yielding or buckling by more than a trillionth. It's
+  failed as unsteady just when that check is all that it fails. The check itself is only tested.
 - The report begins with a table that has one row for each member, with its own name, kind, state,
   force and margin. Its conclusion starts with HOLDS or FAILS, as the verdict says. A refusal's table
   has one row for each joint that was found to move.
@@ -117,5 +133,7 @@ tested that they check what's said here.
   decides what can move in exact arithmetic.
 - That no member turns too far anywhere else in the play of a truss that holds. The model tries every
   end of the play.
+- That the check of steadiness follows the rule above. It's compared with the model a ten-thousandth
+  to either side of the limit, and with hand calculations for an arch, a mast and a 5,000 m girder.
 - Reading the file, including its units and each shape's area and inertia.
 - The rest of the printed text, such as the table of movements and the names in the last line.

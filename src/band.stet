@@ -23,12 +23,15 @@ pub fn Factor.new(column_count: Size, take rows: List<List<Term>>, ridge: F64) -
     end = max(end, row[row.size - 1].column + 1)
     var dense = List.filled(end - start, 0.0)
     for term in row { dense[term.column - start] = term.value }
-    for column in start..end {
-      rotate_into(edit factor.rows[column], edit dense[column - start..])
-    }
+    factor.add_row(start, dense)
   }
 
   factor
+}
+
+// The row has to reach at least as far as any that was added before it.
+fn Factor.add_row(edit self, start: Size, take row: List<F64>) {
+  for at in 0..row.size { rotate_into(edit @rows[start + at], edit row[at..]) }
 }
 
 // A Givens rotation of the two rows, which makes the first number in `row` zero.
@@ -61,4 +64,37 @@ pub fn Factor.solve(self, take values: List<F64>) -> List<F64> {
   }
 
   values
+}
+
+// Returns true if |Ax| is more than |Bx| for every x but zero, where this is A's factor and `other`
+// is B's. That's so if AᵀA - BᵀB has a triangle of its own, which this finds a row at a time.
+pub fn Factor.outweighs(self, other: Factor) -> Bool {
+  require other.rows.size == @rows.size
+
+  // This is the part of B that has been reached, and is still to be subtracted.
+  var owed = Factor(@rows.size, [], 0.0), end = 0
+  for column, row in @rows {
+    end = max(end, column + max(row.size, other.rows[column].size))
+    owed.add_row(column, padded(other.rows[column], end - column))
+    pivot = padded(row, end - column)
+    var rest = padded(owed.rows[column], end - column)
+    ratio = rest[0] / pivot[0]
+    if not ratio.abs() < 1.0 { return false }
+
+    // A hyperbolic rotation. Working `rest` out from the new pivot keeps rounding from growing.
+    scale = ((1.0 - ratio) * (1.0 + ratio)).sqrt()
+    for at in 1..rest.size {
+      new_pivot = (pivot[at] - ratio * rest[at]) / scale
+      rest[at] = scale * rest[at] - ratio * new_pivot
+    }
+
+    owed.add_row(column + 1, rest[1..])
+  }
+
+  true
+}
+
+fn padded(take row: List<F64>, size: Size) -> List<F64> {
+  row.grow_to(size, 0.0)
+  row
 }

@@ -4,6 +4,7 @@ import ./bracing { is_braced }
 import ./folding { moves_freely }
 import ./results { MemberResult, Verdict, has_true_margin, keeps_direction, withstands }
 import ./solve { Mechanism, Solution, names_what_moves, solve }
+import ./steadiness { is_steady }
 import ./truss { Truss }
 
 pub data Findings { members: List<MemberResult>, solution: Solution, verdict: Verdict }
@@ -55,19 +56,27 @@ pub fn check_truss(truss: Truss) -> Checked {
     every row in findings.members { withstands(truss, row) }
   }
 
-  // A truss holds just when no member turns too far, and every margin is a number of 1 or more.
+  // A truss holds, or fails only as unsteady, just when no member turns too far, and every margin
+  // is a number of 1 or more.
   claim if succeeds and result is :solved(findings) {
-    (findings.verdict is :holds) == every row in findings.members {
+    (findings.verdict is :holds | :unsteady) == every row in findings.members {
       keeps_direction(truss, row.member, findings.solution.response.movements)
         and if row.margin is some(margin) { margin.factor >= 1.0 } else { row.state == :idle }
     }
+  }
+
+  // Which of those two it is depends on the check of steadiness, under the forces that are
+  // reported.
+  claim if succeeds and result is :solved(findings) and findings.verdict is :holds | :unsteady {
+    (findings.verdict is :holds) == is_steady(truss, findings.solution.response.forces)
   }
 
   match solve(truss) {
     :mechanism(mechanism) => :refused(mechanism)
     :stands(solution) => {
       members = results.member_results(truss, solution.response.forces)
-      verdict = results.verdict(truss, members, solution.response.movements)
+      steady = is_steady(truss, solution.response.forces)
+      verdict = results.verdict(truss, members, solution.response.movements, steady)
       :solved(Findings { members, solution, verdict })
     }
   }

@@ -153,20 +153,41 @@ fn Link.pull(self, edit loads: [Vector], force: F64) {
   loads[@to] -= @direction.scale(force)
 }
 
+// Returns true if every movement gives a sum above zero, where each member adds `along` times the
+// square of its stretch, and `across` times the square of its shift. Only `across` may be negative.
+pub fn Frame.resists_every_motion(self, along: [F64], across: [F64]) -> Bool {
+  stretches = @rows((member, direction) => direction.scale(along[member].sqrt()))
+  steadying = @rows((member, direction) => shift_gauge(direction, across[member]))
+  upsetting = @rows((member, direction) => shift_gauge(direction, -across[member]))
+  Factor(@freedoms.size, stretches + steadying, 0.0)
+    .outweighs(Factor(@freedoms.size, upsetting, 0.0))
+}
+
+// This is zero unless the stiffness is positive.
+fn shift_gauge(direction: Vector, stiffness: F64) -> Vector {
+  direction.perpendicular().scale(max(stiffness, 0.0).sqrt())
+}
+
 // Factors the matrix that turns movements into each member's stretch times its weight.
 fn Frame.factor(self, weight_of: fn(Int) -> F64, ridge: F64) -> Factor {
+  Factor(@freedoms.size, @rows((member, direction) => direction.scale(weight_of(member))), ridge)
+}
+
+// Returns a row for each member whose gauge isn't zero. It turns movements into the dot product of
+// that gauge and the movement of one end relative to the other.
+fn Frame.rows(self, gauge_of: fn(Int, Vector) -> Vector) -> List<List<Term>> {
   var columns: List<[Size?; 2]> = List.filled(@joint_count, [none, none])
   for column, freedom in @freedoms { columns[freedom.joint][Int(freedom.axis)] = column }
 
   var rows = List<List<Term>>()
   for member, link in @links {
-    weight = weight_of(member)
-    if weight == 0.0 { continue }
+    gauge = gauge_of(member, link.direction)
+    if gauge == Vec2.zero() { continue }
     var row = List<Term>()
-    for (joint, scale) in [(link.from, -weight), (link.to, weight)] {
+    for (joint, sign) in [(link.from, -1.0), (link.to, 1.0)] {
       for axis in 0..2 {
         column = columns[joint][axis] else continue
-        row.push(Term { column, value: scale * link.direction.component(axis) })
+        row.push(Term { column, value: sign * gauge.component(axis) })
       }
     }
 
@@ -174,7 +195,7 @@ fn Frame.factor(self, weight_of: fn(Int) -> F64, ridge: F64) -> Factor {
     rows.push(row)
   }
 
-  Factor(@freedoms.size, rows, ridge)
+  rows
 }
 
 fn Frame.by_joint(self, by_column: [F64]) -> List<Vector> {

@@ -4,8 +4,10 @@ import big { Integer }
 import random
 import vectors { vec2 }
 import ./check { check_truss }
+import ./results { Verdict }
 import ./samples { sketch }
 import ./solve { MovingJoint, Solution, solve }
+import ./steadiness { is_steady }
 import ./truss { Joint, Material, Member, Section, Support, Truss }
 
 // 3 to 5 joints on a grid of whole meters.
@@ -522,7 +524,11 @@ fn compare_steadiness(truss: Truss) -> Bool {
     }
   }
 
-  for (scale, holds) in [(0.9999 * steady, true), (1.0001 * unsteady, false)] {
+  var decides = true
+  for (scale, verdict) in [
+    (0.9999 * steady, Verdict.holds),
+    (1.0001 * unsteady, Verdict.unsteady),
+  ] {
     var scaled = copy truss
     for edit joint in scaled.joints { joint.load = joint.load.scale(scale) }
     for edit member in scaled.members {
@@ -531,11 +537,15 @@ fn compare_steadiness(truss: Truss) -> Bool {
     }
 
     :solved(findings) = check_truss(scaled) else panic("scaling the loads frees nothing")
-    if findings.verdict is :moves_too_far(_) { return false }
-    expect (findings.verdict is :holds) == holds
+    expect is_steady(scaled, findings.solution.response.forces) == (verdict == :holds)
+    if findings.verdict is :moves_too_far(_) {
+      decides = false
+    } else {
+      expect findings.verdict == verdict
+    }
   }
 
-  true
+  decides
 }
 
 test "a truss that's otherwise sound holds just when it's steady" (seed: u32) {
@@ -547,7 +557,7 @@ test "a truss that's otherwise sound holds just when it's steady" (seed: u32) {
 
 test "many trusses that are otherwise sound hold just when they're steady" {
   set_time_limit(120s)
-  seeds = List.filled_by(500, seed => seed)
+  seeds = List.filled_by(1500, seed => seed)  // Most of these are stocky, and turn too far first.
   expect seeds.count(seed => compare_steadiness(small_truss(seed))) >= 25
   expect seeds.count(seed => compare_steadiness(larger_truss(seed))) >= 25
   expect seeds.count(seed => compare_steadiness(stayed_posts(seed))) >= 25

@@ -54,6 +54,8 @@ fn conclusion(results: [MemberResult], verdict: Verdict) -> Text {
 
   match verdict {
     :holds => "HOLDS: {least_margin(results)}.\n"
+    :unsteady =>
+      "FAILS: the frame as a whole may snap through or buckle, so these figures can't be trusted.\n"
     :overloaded(members) => "FAILS: overloaded members: {names(members)}.\n"
     :moves_too_far(members) =>
       "FAILS: it moves too far for these figures to be trusted, and may be "

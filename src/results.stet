@@ -45,7 +45,11 @@ pub spec fn withstands(truss: Truss, row: MemberResult) -> Bool {
       and (row.force > 0.0 or euler_load(truss, row.member) / row.force.abs() >= 1.0 - 1e-12))
 }
 
-pub type Verdict = holds | overloaded(names: List<Text>) | moves_too_far(names: List<Text>)
+pub type Verdict =
+  | holds
+  | unsteady
+  | overloaded(names: List<Text>)
+  | moves_too_far(names: List<Text>)
 
 // Says that one end of the member moves across it by at most a twentieth of its length.
 pub spec fn keeps_direction(truss: Truss, member: Member, movements: [Vector]) -> Bool {
@@ -54,12 +58,19 @@ pub spec fn keeps_direction(truss: Truss, member: Member, movements: [Vector]) -
   ((span.x * apart.y - span.y * apart.x) / (span.x * span.x + span.y * span.y)).abs() <= 0.05
 }
 
-pub fn verdict(truss: Truss, results: [MemberResult], movements: [Vector]) -> Verdict {
+pub fn verdict(
+  truss: Truss,
+  results: [MemberResult],
+  movements: [Vector],
+  is_steady: Bool,
+) -> Verdict {
   claim (result is :moves_too_far(_))
     == any member in truss.members { not keeps_direction(truss, member, movements) }
   claim if result is not :moves_too_far(_) {
-    (result is :holds) == every row in results { not row.is_overloaded() }
+    (result is :holds | :unsteady) == every row in results { not row.is_overloaded() }
   }
+
+  claim if result is :holds | :unsteady { (result is :holds) == is_steady }
 
   // This comes first, because the margins mean little once the shape has changed.
   turned = truss.members.filter(member => truss.turns_too_far(member, movements))
@@ -67,7 +78,7 @@ pub fn verdict(truss: Truss, results: [MemberResult], movements: [Vector]) -> Ve
 
   overloaded = results.filter(row => row.is_overloaded())
   if not overloaded.is_empty() { return :overloaded(overloaded.map(row => row.member.name)) }
-  :holds
+  if is_steady { :holds } else { :unsteady }
 }
 
 pub fn member_results(truss: Truss, forces: [F64]) -> List<MemberResult> {

@@ -45,11 +45,11 @@ test "a margin that isn't a number is never passed" {
 
 // The member is 5 m long, and slopes. Both ends shift by 7 m, and B then moves this far across it
 // and along it.
-fn verdict_after(across: F64, along: F64, force: F64) -> Verdict {
+fn verdict_after(across: F64, along: F64, force: F64, is_steady: Bool = true) -> Verdict {
   truss = sketch("joint A 1 1; joint B 5 4; bar a A B s")
   shift = vec2(7.0, 0.0)
   moved = shift + vec2(-0.6, 0.8).scale(across) + vec2(0.8, 0.6).scale(along)
-  verdict(truss, member_results(truss, [force]), [shift, moved])
+  verdict(truss, member_results(truss, [force]), [shift, moved], is_steady)
 }
 
 test "a member may turn by 0.05 radians either way, however much it stretches" {
@@ -61,7 +61,8 @@ test "a member may turn by 0.05 radians either way, however much it stretches" {
 
 test "a turn of exactly 0.05 radians holds" {
   truss = sketch("joint A 0 0; joint B 1 0; bar a A B s")
-  expect verdict(truss, member_results(truss, [0.0]), [vec2(0.0, 0.0), vec2(0.0, 0.05)]) == :holds
+  expect verdict(truss, member_results(truss, [0.0]), [vec2(0.0, 0.0), vec2(0.0, 0.05)], true)
+    == :holds
 }
 
 test "moving too far is reported ahead of an overload" {
@@ -70,8 +71,14 @@ test "moving too far is reported ahead of an overload" {
   expect verdict_after(F64.nan(), 0.0, 1.0) == :moves_too_far(["a"])
 }
 
+test "a frame is only failed as unsteady if nothing else is wrong" {
+  expect verdict_after(0.249999, 0.0, 125.0, is_steady: false) == :unsteady
+  expect verdict_after(0.249999, 0.0, 126.0, is_steady: false) == :overloaded(["a"])
+  expect verdict_after(0.250001, 0.0, 125.0, is_steady: false) == :moves_too_far(["a"])
+}
+
 test "every overloaded member is named, and no other" {
   truss = sketch("joint A 0 0; joint B 1 0; bar a A B s; bar b A B s; tie c A B s")
   rows = member_results(truss, [-126.0, 125.0, 126.0])
-  expect verdict(truss, rows, [vec2(0.0, 0.0), vec2(0.0, 0.0)]) == :overloaded(["a", "c"])
+  expect verdict(truss, rows, [vec2(0.0, 0.0), vec2(0.0, 0.0)], true) == :overloaded(["a", "c"])
 }
