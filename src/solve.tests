@@ -262,8 +262,28 @@ test "a mechanism that's made of two slight kinks has its joints named" {
 
 const kinked_roof: [u8] = embed "../test/kinked_roof.truss"
 
-test "a mechanism that the search for folds misses still gets no forces" {
-  expect solve(parse.read_truss(kinked_roof)) fails Imprecise {}
+test "a joint that's plainly free is named, though the truss is slightly kinked elsewhere" {
+  expect moving(parse.read_truss(kinked_roof)) is some(named) and named.contains("j2_0:y")
+}
+
+test "a slight kink doesn't keep a free joint out of a refusal for another movement" {
+  truss = parse.read_truss(concat([kinked_roof, "joint E 5 0\nbar arm j4_0 E s"]))
+  expect moving(truss) is some(named) and named.contains("j2_0:y") and named.contains("E:y")
+}
+
+test "a mechanism is refused, though its stiffnesses differ too widely to find its forces" {
+  gable = """
+    section hair steel rod 1e-9; joint A 0 0; joint B 8 0; joint C 4 3; support A pin
+    support B roller; load C 0 -12; bar AC A C s; bar CB C B s; bar AB A B hair
+
+    """
+  expect solve(sketch(gable)) fails Imprecise {}
+  expect moving(sketch(gable + "joint E 0 1; bar AE A E s")) == "E:x"
+
+  slider = gable + "joint E -1 0; support E roller; tie AE A E s;"
+  expect moving(sketch(slider)) == "E:x"
+  expect moving(sketch(slider + "load E 1 0")) == "E:x"
+  expect solve(sketch(slider + "load E -1 0")) fails Imprecise {}
 }
 
 test "a joint is free or held by how far it's out of line, and the checks agree on both sides" {
