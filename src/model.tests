@@ -111,7 +111,8 @@ fn whole(number: F64) -> Int {
   number.round().to_int() else panic("the grid has whole numbers")
 }
 
-fn Model.new(truss: Truss) -> Model {
+// A model in finer units than centimeters can say what's free, but not where the truss rests.
+fn Model.new(truss: Truss, units_per_meter: F64 = 100.0) -> Model {
   var unknowns = List<(Size, Int)>()
   for index, joint in truss.joints {
     if joint.support is :unsupported | :roller { unknowns.push((index, 0)) }
@@ -120,7 +121,7 @@ fn Model.new(truss: Truss) -> Model {
 
   spans = truss.members.map(member => unknowns.map(((joint, axis)) => {
     span = truss.joints[member.to].at - truss.joints[member.from].at
-    along = whole(100.0 * span.component(axis))
+    along = whole(units_per_meter * span.component(axis))
     if joint == member.to { along } else if joint == member.from { -along } else { 0 }
   }))
 
@@ -561,4 +562,92 @@ test "many trusses that are otherwise sound hold just when they're steady" {
   expect seeds.count(seed => compare_steadiness(small_truss(seed))) >= 25
   expect seeds.count(seed => compare_steadiness(larger_truss(seed))) >= 25
   expect seeds.count(seed => compare_steadiness(stayed_posts(seed))) >= 25
+}
+
+// A roof of four panels, whose web is mostly ties, with some of them left out.
+fn tied_roof(seed: Int) -> Truss {
+  var rng = random.new(seed)
+  (rise, load_share) = (F64(rng.between(3, 10)) / 10.0, F64(rng.below(3)) / 8.0)
+  var text = """
+    joint A 0 0; joint B 1 0; joint C 2 0; joint D 3 0; joint E 4 0; support A pin; support E pin
+    joint F 1 {rise}; joint G 2 {2.0 * rise}; joint H 3 {rise}
+
+    """
+  for joint in "B C D F G H".words() {
+    if rng.chance(load_share) { text += "load {joint} 0 {-rng.between(1, 3)};" }
+  }
+
+  for ends in "AB BC CD DE AF FG GH HE".words() { text += "bar {ends} {ends[..1]} {ends[1..]} s;" }
+
+  for ends in "BF CG DH BG FC CH GD".words() {
+    kind = if rng.chance(0.9) { "tie" } else { "bar" }
+    if rng.chance(0.85) { text += "{kind} {ends} {ends[..1]} {ends[1..]} s;" }
+  }
+
+  sketch(text)
+}
+
+// Moves a joint or two by 10 nm to 1 mm, and may make a member absurdly thin. If anything is then
+// exactly free, the truss has to be refused. Returns whether it is.
+fn compare_flawed(drawn: Truss, seed: Int) -> Bool {
+  var rng = random.new(seed + 1), truss = copy drawn
+  kinked = rng.sample(List.filled_by(truss.joints.size, joint => joint), rng.between(1, 2))
+  for joint in kinked {
+    nudge = vec2(F64(rng.between(-2, 2)), F64(rng.between(-2, 2)))
+    truss.joints[joint].at += nudge.scale(1.0 / F64(10.pow(rng.between(3, 8))))
+  }
+
+  for edit member in truss.members {
+    if rng.chance(0.01) { member.section.area *= 1e-20 }
+  }
+
+  model = Model(truss, units_per_meter: 1e8)
+  var motions = model.free_motions(truss)
+  named = named_joints(truss)
+  if named.is_empty() {
+    expect not model.can_move(motions)
+    return false
+  }
+
+  // A flaw can't free a truss that stood firm without it.
+  expect model.can_move(Model(drawn).free_motions(drawn))
+
+  // A joint has to be named if it can move without disturbing a load or a kinked member.
+  for at, (joint, _) in model.unknowns {
+    is_by_kink = truss.members.any(member => {
+      ends = [member.from, member.to]
+      ends.has(joint) and ends.any(end => kinked.has(end))
+    })
+
+    if is_by_kink or model.loads[at] != 0 { motions.hold(model.unit(at)) }
+  }
+
+  for at, is_named in model.named_by(named) {
+    expect is_named or not motions.can_vary(model.unit(at))
+  }
+
+  true
+}
+
+// Returns no joints unless the truss is refused.
+fn named_joints(truss: Truss) -> List<MovingJoint> {
+  outcome = solve(truss) catch _ { return [] }
+  if outcome is :mechanism(mechanism) { mechanism.joints } else { [] }
+}
+
+fn Model.can_move(self, motions: Motions) -> Bool {
+  any at in 0..@unknowns.size { motions.can_vary(@unit(at)) }
+}
+
+test "a mechanism is refused, whatever slight kinks or thin members it has" (seed: u32) {
+  set_time_limit(120s)
+  _ = compare_flawed(tied_roof(seed), seed)
+  _ = compare_flawed(small_truss(seed), seed)
+  _ = compare_flawed(larger_truss(seed), seed)
+}
+
+test "many roofs are refused if they can move, whatever slight kinks or thin members they have" {
+  set_time_limit(120s)
+  refused = List.filled_by(3000, seed => seed).count(seed => compare_flawed(tied_roof(seed), seed))
+  expect 300 <= refused <= 2700
 }
