@@ -18,7 +18,8 @@
 
 ## Rules that must always hold
 1. A truss that can move without stretching a member is refused, gets no forces, and I'm told which
-   joints move.
+   joints move. A slight kink in one place doesn't stop that for a movement that's plainly free in
+   another.
 2. A truss that stands is never called a mechanism, whichever ties had to drop out on the way.
 3. A tie is never reported as pushing.
 4. Every member appears exactly once in the results, marked as pulling, pushing or idle.
@@ -39,9 +40,10 @@
   times as long as it's deep counts as a mechanism. A slack tie only catches a movement that stretches
   it by a millionth, and a joint is only named if it moves a millionth as far as the one that moves
   most.
-- A movement that's only that free because two slight kinks multiply can be missed. The truss then
-  gets no forces and no joints are named, as one that can't be solved accurately. If it's refused for
-  another movement, such kinks can keep a free joint from being named.
+- Where slight kinks or very thin members upset the search, only a movement that's plainly free, as
+  README.md defines it, is sure to be found. One that's less free than that can be missed, so the
+  truss can't be solved accurately, or is refused without that joint. Such a truss's refusal may also
+  name a part that only a collapse would drag along.
 - A force below a billionth of the largest one counts as none, and its member is idle. If that would
   free a joint that's held taut by over a millionth of all the loads, the joint isn't named, and a
   truss with no other free joint can't be solved accurately.

@@ -84,6 +84,12 @@ straight, so a real strut buckles sooner. It leaves out the members' own weight.
 | 4 | It can't be solved accurately, and gets no forces |
 | 5 | The output couldn't be written |
 
+Exit code 4 is for a truss that rounding leaves in doubt: joints that are all but in line, or
+stiffnesses that differ enormously, keep its forces from being found, and nothing in it is plainly
+free. Plainly free means that a movement stretches the members, and goes against the loads, by under
+a trillionth of its own size. A truss with such a movement is refused, whatever kinks or thin members
+it has elsewhere. A joint that's only held by a slight kink may still go unnamed.
+
 A cross-tied girder of 25,000 members usually takes about a second. Wide meshes are slower: a
 cross-tied wall of 30 by 30 panels takes 2 to 20 s, and 50 by 50 up to 4 minutes. A truss that folds
 or has play in 1,000 separate places takes up to 15 s, and in several thousand, minutes.
@@ -131,6 +137,8 @@ tested that they check what's said here.
   are called slack, and which joints have play. These, the forces and the movements are compared with
   a slow model on 3,000 trusses and on generated ones, of 3 to 12 joints, on and off a grid. The model
   decides what can move in exact arithmetic.
+- That a truss which is plainly free is refused, and doesn't get exit code 4. This is compared with
+  the model on trusses with kinks of 10 nm to 1 mm, and with absurdly thin members.
 - That no member turns too far anywhere else in the play of a truss that holds. The model tries every
   end of the play.
 - That the check of steadiness follows the rule above. It's compared with the model a ten-thousandth

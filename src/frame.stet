@@ -3,6 +3,7 @@
 import random
 import vectors { Vec2 }
 import ./band { Factor, Term }
+import ./drift { Gauges }
 import ./ordering
 import ./truss { Response, Truss, Vector, largest_magnitude }
 
@@ -14,7 +15,7 @@ const free_stretch = 1e-9
 pub const least_motion = 1e-6
 
 // A force below this share of the largest one is rounding error, and counts as none.
-const least_force = 1e-9
+pub const least_force = 1e-9
 
 // Floats can't hold enough digits to solve this truss.
 pub data Imprecise {}
@@ -71,8 +72,35 @@ pub fn Frame.free_motion(self, is_in_place: [Bool]) -> List<Vector>? {
     if largest_magnitude(motion) < free_stretch { return none }
   }
 
-  size = largest_magnitude(motion)
-  @by_joint(motion.map(part => part / size))
+  @as_motion(motion)
+}
+
+// Returns a way for the joints to move that keeps each bar's length, stretches no tie and isn't
+// resisted by the loads. It slackens every tie that any such motion does, and its largest part
+// is 1.
+pub fn Frame.slackening_motion(self, ties: [Size], loads: [Vector]) -> List<Vector>? {
+  parts = @freedoms.map(freedom => freedom.part_of(loads))
+  largest = largest_magnitude(parts)
+  var against_loads = List<Term>()
+  for column, part in parts {
+    if part != 0.0 { against_loads.push(Term { column, value: -part / largest }) }
+  }
+
+  var is_tie = @links.map(_ => false)
+  for tie in ties { is_tie[tie] = true }
+  gauges = Gauges {
+    column_count: @freedoms.size,
+    fixed: @rows((member, direction) => if is_tie[member] { Vec2.zero() } else { direction }),
+    one_way: @rows((member, direction) => if is_tie[member] { direction } else { Vec2.zero() })
+      + [against_loads],
+  }
+
+  @as_motion(try gauges.drift())
+}
+
+fn Frame.as_motion(self, by_column: [F64]) -> List<Vector> {
+  size = largest_magnitude(by_column)
+  @by_joint(by_column.map(part => part / size))
 }
 
 // Returns how much longer the movements make this member.

@@ -62,13 +62,30 @@ pub fn solve(truss: Truss) -> Outcome {
       and names_what_moves(truss, mechanism.joints, mechanism.motions)
   }
 
+  // A truss can be a mechanism even if floats can't find the forces in it.
+  settle_ties(truss) catch Imprecise(_) {
+    :mechanism(refuse(truss, with_missed_folds(truss, Folds { may_be_more: true })))
+  }
+}
+
+// The motions found so far, and the ties that may go slack in them. `may_be_more` says that
+// rounding could have hidden others.
+data Folds { motions: List<List<Vector>> = [], ties: List<Size> = [], may_be_more: Bool = false }
+
+fn settle_ties(truss: Truss) -> Outcome {
   frame = Frame(truss)
-  settled = ties.settle(frame, first_roles(truss), truss.joints.map(joint => joint.load))
+  loads = truss.joints.map(joint => joint.load)
+  settled = ties.settle(frame, first_roles(truss), loads)
   unresisted = settled.unresisted_folds()
   motions = settled.folds + unresisted.folds
   if not motions.is_empty() {
-    all_motions = with_hidden_folds(truss, motions, unresisted.folded_ties)
-    return :mechanism(refuse(truss, all_motions, unresisted.folded_ties))
+    folds = Folds {
+      motions,
+      ties: unresisted.folded_ties,
+      may_be_more: settled.may_hide_folds(loads, unresisted),
+    }
+
+    return :mechanism(refuse(truss, with_missed_folds(truss, with_hidden_folds(truss, folds))))
   }
 
   // A truss that can move too far within its play is shown there, and so it's judged there.
@@ -98,48 +115,76 @@ fn first_roles(truss: Truss) -> List<Role> {
 // The search holds each fold with a support that isn't really there. That lets the loads on a
 // collapsing part pull other ties taut, and hide their folds. So this takes those loads off and
 // searches on, until all that's left is held by its own loads.
-fn with_hidden_folds(
-  truss: Truss,
-  take folds: List<List<Vector>>,
-  take folded_ties: List<Size>,
-) -> List<List<Vector>> {
-  if not collapses(truss, folds) { return folds }
+fn with_hidden_folds(truss: Truss, take first: Folds) -> Folds {
+  if not collapses(truss, first.motions) { return first }
 
-  var frame = Frame(truss), roles = first_roles(truss), all_folds = List<List<Vector>>()
-  var loads = truss.joints.map(joint => joint.load)
+  var frame = Frame(truss), roles = first_roles(truss), all = Folds { ..first, motions: [] }
+  var loads = truss.joints.map(joint => joint.load), folds = first.motions, folded_ties = first.ties
   loop {
     loads_before = copy loads
-    for moving in moving_joints(truss, folds) {
-      if moving.in_x { loads[moving.joint].x = 0.0 }
-      if moving.in_y { loads[moving.joint].y = 0.0 }
-    }
-
+    take_off(edit loads, moving_joints(truss, folds))
     for motion in folds { frame.hold(motion) }
     for tie in folded_ties { roles[tie] = :gone }
-    all_folds.append(folds)
-    if loads == loads_before { return all_folds }
+    all.motions.append(folds)
+    if loads == loads_before { return all }
 
     // If floats can't solve what's left, the folds so far still call for a refusal.
-    settled = ties.settle(copy frame, copy roles, loads) catch Imprecise(_) { return all_folds }
-    unresisted = settled.unresisted_folds() catch Imprecise(_) { return all_folds }
-    folds = settled.folds + unresisted.folds
-    folded_ties = unresisted.folded_ties
+    {
+      settled = ties.settle(copy frame, copy roles, loads)
+      unresisted = settled.unresisted_folds()
+      folds = settled.folds + unresisted.folds
+      folded_ties = unresisted.folded_ties
+      all.may_be_more = all.may_be_more or settled.may_hide_folds(loads, unresisted)
+    } catch Imprecise(_) {
+      return Folds { ..all, may_be_more: true }
+    }
   }
 }
 
-fn refuse(truss: Truss, take motions: List<List<Vector>>, folded_ties: [Size]) -> Mechanism {
+fn take_off(edit loads: List<Vector>, joints: [MovingJoint]) {
+  for moving in joints {
+    if moving.in_x { loads[moving.joint].x = 0.0 }
+    if moving.in_y { loads[moving.joint].y = 0.0 }
+  }
+}
+
+// Keeps the folds that pass their check. If rounding has got in the way, this searches again by the
+// truss's shape alone, which neither a slight kink nor a thin member can upset.
+fn with_missed_folds(truss: Truss, take folds: Folds) -> Folds {
   // If the rest of the truss is almost a mechanism too, rounding can make a motion seem free.
-  if not moves_freely(truss, motions) {
-    motions = free_motions(truss, motions)
-    if not moves_freely(truss, motions) { fail Imprecise {} }
+  var motions = free_motions(truss, folds.motions)
+  if motions.size == folds.motions.size and not folds.may_be_more { return folds }
+
+  folds.motions = copy motions
+  named = moving_joints(truss, motions)
+  var loads = truss.joints.map(joint => joint.load)
+  if collapses(truss, motions) { take_off(edit loads, named) }
+
+  // Some joints can only move once the ties around them have gone slack.
+  frame = Frame(truss)
+  var is_in_place = truss.members.map(_ => true)
+  if frame.slackening_motion(truss.ties(), loads) is some(motion) {
+    for tie in truss.ties() {
+      is_in_place[tie] = frame.stretch(tie, motion) > -least_motion
+    }
+
+    motions.push(motion)
   }
 
+  if frame.free_motion(is_in_place) is some(motion) { motions.push(motion) }
+  motions = free_motions(truss, motions)
+  if moving_joints(truss, motions) == named { return folds }
+  Folds { motions, ties: truss.ties() }
+}
+
+fn refuse(truss: Truss, take folds: Folds) -> Mechanism {
+  if not moves_freely(truss, folds.motions) { fail Imprecise {} }
   Mechanism {
-    joints: moving_joints(truss, motions),
-    slack_ties: folded_ties.filter(
-      tie => motions.any(motion => slackens(truss, motion, truss.members[tie]))
+    joints: moving_joints(truss, folds.motions),
+    slack_ties: folds.ties.filter(
+      tie => folds.motions.any(motion => slackens(truss, motion, truss.members[tie]))
     ),
-    motions,
+    motions: folds.motions,
   }
 }
 

@@ -286,6 +286,20 @@ test "a mechanism is refused, though its stiffnesses differ too widely to find i
   expect solve(sketch(slider + "load E -1 0")) fails Imprecise {}
 }
 
+test "the search by shape finds the one tie that's the wrong way round in a very slender girder" {
+  // Left of the middle, a falling tie pulls, and right of it, a rising one does.
+  wrong = each(1234, -1)
+  truss = girder(5000, i => {
+    if i < 2500 and i != wrong { "tie falling{i} t{i} b{i + 1} s" } else { rising("tie", i) }
+  })
+
+  motion = Frame(truss).slackening_motion(truss.ties(), truss.joints.map(joint => joint.load))
+  expect (motion is none) == (wrong < 0)
+  if motion is some(found) {
+    expect moves_freely(truss, [found]) and moving_joints(truss, [found]).size == 10000
+  }
+}
+
 test "a joint is free or held by how far it's out of line, and the checks agree on both sides" {
   (offset, is_free) = each((1e-12, true), (3e-9, true), (2e-8, false), (1e-6, false))
   truss = sketch("""

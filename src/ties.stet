@@ -4,12 +4,15 @@
 // to a truss that stands. So a tie is released, and the joints then travel toward their new balance
 // only until a slack tie comes taut, which is restored there. Each release lowers the truss's
 // energy, so no set of states comes around twice.
-import ./frame { Frame, Imprecise, least_motion }
-import ./truss { Response, Vector }
+import ./frame { Frame, Imprecise, least_force, least_motion }
+import ./truss { Response, Vector, largest_magnitude }
 
 // In kN. A pinched tie that pushes by less than its pinch of 1 kN still pulls on the whole, so it
 // needn't be released.
 const push_under_pinch = 0.99
+
+// As a share of the largest load. A tie that pulls by less may only be taut because of a kink.
+const faint_pull = 1e-4
 
 // A tie is `gone` for good once the truss has folded in a way that slackens it.
 pub table Role | is_in_place: Bool {
@@ -55,6 +58,14 @@ pub fn settle(
 // If there are no folds, the forces in `prestress` balance each other, with every idle tie pulling
 // 1 kN or more.
 pub data Pinched { folds: List<List<Vector>>, folded_ties: List<Size>, prestress: List<F64> }
+
+// Returns true if a slight kink could have hidden a fold. It can leave a tie barely taut under the
+// loads, or make the pinched forces so large that a tie's push is taken for rounding.
+pub fn Settled.may_hide_folds(self, loads: [Vector], pinched: Pinched) -> Bool {
+  faint = faint_pull * largest_magnitude(@frame.freedoms.map(freedom => freedom.part_of(loads)))
+  least_force * largest_magnitude(pinched.prestress) > 1.0 - push_under_pinch
+    or any member, force in @response.forces { @roles[member] == :engaged and 0.0 < force < faint }
+}
 
 // Finds the folds that the loads neither drive nor resist: those that keep the length of every bar
 // and pulling tie, and stretch no idle tie. Each shortens some idle tie, so pinching all of those

@@ -61,13 +61,17 @@ pub fn Truss.turns_too_far(self, member: Member, movements: [Vector]) -> Bool {
   not turn.abs() <= largest_turn
 }
 
-pub fn Truss.idle_ties(self, forces: [F64]) -> List<Size> {
-  var idle = List<Size>()
+pub fn Truss.ties(self) -> List<Size> {
+  var ties = List<Size>()
   for index, member in @members {
-    if member.kind == :tie and forces[index] == 0.0 { idle.push(index) }
+    if member.kind == :tie { ties.push(index) }
   }
 
-  idle
+  ties
+}
+
+pub fn Truss.idle_ties(self, forces: [F64]) -> List<Size> {
+  @ties().filter(tie => forces[tie] == 0.0)
 }
 
 // A movement for each joint, and a force for each member, which is positive if it pulls.

@@ -41,3 +41,12 @@ for roller in b5000 b100; do
     timeout 30 "$PROGRAM" loaded > out || { echo "$roller, load $load: exit code $?"; exit 1; }
   done
 done
+
+# A kinked roof beside the girder is still refused, and only joints of the roof are named.
+roof=$(dirname "$0")/kinked_roof.truss
+{ cat unloaded; grep -E '^(joint|support|bar|tie) ' "$roof" | sed -E 's/ (big|w|t)$/ s/'; } > kinked
+code=0
+timeout 30 "$PROGRAM" kinked > out || code=$?
+test "$code" = 3
+grep -Eq '^j2_0 +vertically' out
+test "$(grep -Ec '^[bt][0-9]+ ' out)" = 0

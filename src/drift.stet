@@ -1,0 +1,118 @@
+// Finds a motion that keeps some gauges at zero and takes others no higher, however nearly the
+// gauges depend on each other. A gauge is a row that measures a motion, such as a member's stretch.
+//
+// Each one-way gauge gets a pull that fades as its gap opens, with pull * gap = 1, and every column
+// is tethered by a very weak spring. So no force is ever large, and no gauge has to be switched on
+// or off. A free motion drifts until the tethers stop it, much further than any other can.
+import math
+import ./band { Factor, Term }
+
+// The square root of a tether's stiffness. A free motion drifts by about 1 / tether.
+const tether = 1e-13
+
+// A motion may stray from the gauges' limits by this share of its size. It's little more than
+// rounding, because a slight kink times a small load can make a motion seem all but free.
+const stray_share = 1e-12
+
+// A step uses up at most this share of any pull or gap.
+const step_share = 0.9
+
+// It takes some 5 to 50 steps. If rounding keeps it from settling, the motion so far is judged.
+const most_steps = 200
+
+type Gauge = List<Term>
+
+// The last of the one-way gauges may have terms in any columns. The rest have to suit a `Factor`.
+pub data Gauges { column_count: Size, fixed: List<Gauge>, one_way: List<Gauge> }
+
+// A one-way gauge's reading is its pull less its gap. Both are always above zero.
+data Tension { pull: F64 = 1.0, gap: F64 = 1.0 }
+
+// A small change in the reading changes the pull by `shortfall` plus `stiffness` times that change.
+fn Tension.stiffness(self) -> F64 { @pull / (@pull + @gap) }
+fn Tension.shortfall(self) -> F64 { (1.0 - @pull * @gap) / (@pull + @gap) }
+
+// Returns a motion that opens every gap that can open freely, or none if no gap can.
+pub fn Gauges.drift(self) -> List<F64>? {
+  var place = List.filled(@column_count, 0.0), tensions = @one_way.map(_ => Tension {})
+  for _ in 0..most_steps {
+    @step(edit place, edit tensions)
+    if tensions.all(tension => (tension.pull * tension.gap).is_near(1.0, 0.01)) { break }
+  }
+
+  // A motion that's almost free has drifted a little too. This leaves that out, by asking how the
+  // drift would go on if the tethers were weaker still. Any gap that would shrink is closed first.
+  tethered = place.map(part => part * tether * tether)
+  loop {
+    motion = @respond(tensions, tethered, 0.0)
+    limit = stray_share * norm(motion)
+    excess = @one_way.map(gauge => max(read(gauge, motion), 0.0))
+    if norm(@fixed.map(gauge => read(gauge, motion)) + excess) < limit { return motion }
+
+    var has_closed = false
+    for at, edit tension in tensions {
+      if excess[at] > limit and tension.gap > 1.0 {
+        tension = Tension {}
+        has_closed = true
+      }
+    }
+
+    if not has_closed { return none }
+  }
+}
+
+// Takes one of Newton's steps toward balance, or as much of it as keeps pulls and gaps above zero.
+fn Gauges.step(self, edit place: List<F64>, edit tensions: List<Tension>) {
+  var unbalanced = place.map(part => -part * tether * tether)
+  for gauge in @fixed { add(edit unbalanced, gauge, -read(gauge, place)) }
+  pulls = tensions.map(tension => tension.pull + tension.shortfall())
+  last = @one_way.size - 1
+  for at in 0..last { add(edit unbalanced, @one_way[at], -pulls[at]) }
+  path = @respond(tensions, unbalanced, pulls[last])
+
+  var changes = List<Tension>(), share = 1.0
+  for at, tension in tensions {
+    rise = read(@one_way[at], path)
+    change = Tension {
+      pull: tension.shortfall() + rise * tension.stiffness(),
+      gap: tension.shortfall() - rise * tension.gap / (tension.pull + tension.gap),
+    }
+
+    used = max(-change.pull / tension.pull, -change.gap / tension.gap)
+    if used * share > step_share { share = step_share / used }
+    changes.push(change)
+  }
+
+  for column, part in path { place[column] += share * part }
+  for at, change in changes {
+    tensions[at].pull += share * change.pull
+    tensions[at].gap += share * change.gap
+  }
+}
+
+// Returns the movement that balances the forces, and `last_pull` on the last gauge. That gauge
+// would fill the band, so it's solved for separately, by Sherman and Morrison's formula.
+fn Gauges.respond(self, tensions: [Tension], forces: [F64], last_pull: F64) -> List<F64> {
+  last = @one_way.size - 1
+  weighted = List.filled_by(last, at => {
+    weight = tensions[at].stiffness().sqrt()
+    @one_way[at].map(term => Term { ..term, value: weight * term.value })
+  })
+
+  factor = Factor(@column_count, @fixed + weighted, tether)
+  gauge = @one_way[last]
+  var unit_pull = List.filled(@column_count, 0.0)
+  add(edit unit_pull, gauge, 1.0)
+  (movement, give) = (factor.solve(forces), factor.solve(unit_pull))
+  stiffness = tensions[last].stiffness()
+  pull = (last_pull + stiffness * read(gauge, movement)) / (1.0 + stiffness * read(gauge, give))
+  List.filled_by(@column_count, column => movement[column] - pull * give[column])
+}
+
+fn norm(parts: [F64]) -> F64 { math.dot(parts, parts).sqrt() }
+
+fn read(gauge: Gauge, motion: [F64]) -> F64 { gauge.sum(term => term.value * motion[term.column]) }
+
+fn add(edit forces: List<F64>, gauge: Gauge, force: F64) {
+  for term in gauge { forces[term.column] += force * term.value }
+}
