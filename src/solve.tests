@@ -271,6 +271,12 @@ test "a slight kink doesn't keep a free joint out of a refusal for another movem
   expect moving(truss) is some(named) and named.contains("j2_0:y") and named.contains("E:y")
 }
 
+const faint_tie: [u8] = embed "../test/faint_tie.truss"
+
+test "a joint isn't held by a tie whose pull is only rounding error" {
+  expect moving(parse.read_truss(faint_tie)) == "H:xy"
+}
+
 test "a mechanism is refused, though its stiffnesses differ too widely to find its forces" {
   gable = """
     section hair steel rod 1e-9; joint A 0 0; joint B 8 0; joint C 4 3; support A pin
