@@ -589,7 +589,7 @@ test "many trusses that are otherwise sound hold just when they're steady" {
   expect seeds.count(seed => compare_steadiness(stayed_posts(seed))) >= 25
 }
 
-// A roof of four panels, whose web is mostly ties, with some of them left out.
+// A roof of four panels, whose web is partly or mostly ties, with some of it left out.
 fn tied_roof(seed: Int) -> Truss {
   var rng = random.new(seed)
   (rise, load_share) = (F64(rng.between(3, 10)) / 10.0, F64(rng.below(3)) / 8.0)
@@ -604,8 +604,9 @@ fn tied_roof(seed: Int) -> Truss {
 
   for ends in "AB BC CD DE AF FG GH HE".words() { text += "bar {ends} {ends[..1]} {ends[1..]} s;" }
 
+  tie_share = [0.9, 0.9, 0.3][rng.below(3)]
   for ends in "BF CG DH BG FC CH GD".words() {
-    kind = if rng.chance(0.9) { "tie" } else { "bar" }
+    kind = if rng.chance(tie_share) { "tie" } else { "bar" }
     if rng.chance(0.85) { text += "{kind} {ends} {ends[..1]} {ends[1..]} s;" }
   }
 
@@ -674,5 +675,5 @@ test "a mechanism is refused, whatever slight kinks or thin members it has" (see
 test "many roofs are refused if they can move, whatever slight kinks or thin members they have" {
   set_time_limit(120s)
   refused = List.filled_by(3000, seed => seed).count(seed => compare_flawed(tied_roof(seed), seed))
-  expect 300 <= refused <= 2975
+  expect 300 <= refused <= 2700
 }
