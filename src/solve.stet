@@ -77,16 +77,15 @@ fn settle_ties(truss: Truss) -> Outcome {
   loads = truss.joints.map(joint => joint.load)
   settled = ties.settle(frame, first_roles(truss), loads)
   unresisted = settled.unresisted_folds()
-  motions = settled.folds + unresisted.folds
-  if not motions.is_empty() {
-    folds = Folds {
-      motions,
-      ties: unresisted.folded_ties,
-      may_be_more: settled.may_hide_folds(loads, unresisted),
-    }
-
-    return :mechanism(refuse(truss, with_missed_folds(truss, with_hidden_folds(truss, folds))))
+  first = Folds {
+    motions: settled.folds + unresisted.folds,
+    ties: unresisted.folded_ties,
+    may_be_more: settled.may_hide_folds(loads, unresisted),
   }
+
+  has_folded = not first.motions.is_empty()
+  folds = with_missed_folds(truss, with_hidden_folds(truss, first))
+  if has_folded or not folds.motions.is_empty() { return :mechanism(refuse(truss, folds)) }
 
   // A truss that can move too far within its play is shown there, and so it's judged there.
   loose = settled.play()

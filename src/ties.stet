@@ -11,8 +11,10 @@ import ./truss { Response, Vector, largest_magnitude }
 // needn't be released.
 const push_under_pinch = 0.99
 
-// As a share of the largest load. A tie that pulls by less may only be taut because of a kink.
-const faint_pull = 1e-4
+// A tie may only be taut because of a kink if it pulls by less than this share of the largest load,
+// or because of rounding if by less than this share of the largest force.
+const faint_load_share = 1e-4
+const faint_force_share = 100.0 * least_force
 
 // A tie is `gone` for good once the truss has folded in a way that slackens it.
 pub table Role | is_in_place: Bool {
@@ -62,7 +64,11 @@ pub data Pinched { folds: List<List<Vector>>, folded_ties: List<Size>, prestress
 // Returns true if a slight kink could have hidden a fold. It can leave a tie barely taut under the
 // loads, or make the pinched forces so large that a tie's push is taken for rounding.
 pub fn Settled.may_hide_folds(self, loads: [Vector], pinched: Pinched) -> Bool {
-  faint = faint_pull * largest_magnitude(@frame.freedoms.map(freedom => freedom.part_of(loads)))
+  faint = max(
+    faint_load_share * largest_magnitude(@frame.freedoms.map(freedom => freedom.part_of(loads))),
+    faint_force_share * largest_magnitude(@response.forces),
+  )
+
   least_force * largest_magnitude(pinched.prestress) > 1.0 - push_under_pinch
     or any member, force in @response.forces { @roles[member] == :engaged and 0.0 < force < faint }
 }
