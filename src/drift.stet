@@ -45,13 +45,13 @@ pub fn Gauges.drift(self) -> List<F64>? {
   tethered = place.map(part => part * tether * tether)
   loop {
     motion = @respond(tensions, tethered, 0.0)
-    limit = stray_share * norm(motion)
     excess = @one_way.map(gauge => max(read(gauge, motion), 0.0))
-    if norm(@fixed.map(gauge => read(gauge, motion)) + excess) < limit { return motion }
+    stray = norm(@fixed.map(gauge => read(gauge, motion)) + excess)
+    if stray < stray_share * norm(motion) { return motion }
 
     var has_closed = false
     for at, edit tension in tensions {
-      if excess[at] > limit and tension.gap > 1.0 {
+      if excess[at] > 0.0 and tension.gap > 1.0 {
         tension = Tension {}
         has_closed = true
       }

@@ -271,6 +271,19 @@ test "a slight kink doesn't keep a free joint out of a refusal for another movem
   expect moving(truss) is some(named) and named.contains("j2_0:y") and named.contains("E:y")
 }
 
+test "the search by shape isn't put off by several ties that each stretch by a hair" {
+  truss = sketch("""
+    joint A 0 0; joint B 1 0; joint C 2 0; joint D 3 0; joint E 4 -2e-8; support A pin; support E pin
+    joint F 1 0.7; joint G 2 1.4; joint H 3 0.702; load C 0 -1
+    bar AB A B s; bar BC B C s; bar CD C D s; bar DE D E s
+    bar AF A F s; bar FG F G s; bar GH G H s; bar HE H E s
+    tie BF B F s; tie CG C G s; tie DH D H s; tie BG B G s; tie FC F C s; tie CH C H s; tie GD G D s
+    """)
+  folds = with_missed_folds(truss, Folds { may_be_more: true })
+  expect moving_joints(truss, folds.motions).map(named => truss.joints[named.joint].name)
+    == ["B", "F"]
+}
+
 const faint_tie: [u8] = embed "../test/faint_tie.truss"
 
 test "a joint isn't held by a tie whose pull is only rounding error" {
