@@ -125,7 +125,7 @@ tested that they check what's said here.
   has to show forces that pull every idle tie taut with no load, and forces that balance a fixed,
   random-looking load on every joint. A mechanism could only pass if that load happened to drive it
   by almost nothing, or if a tie's pull were only rounding error. So a truss with a tie that barely
-  pulls is searched again by its shape alone, which is only tested.
+  pulls, or that's almost a mechanism, is searched again by its shape alone, which is only tested.
 - A refusal rests on movements that shift no support, change no bar's length, stretch no tie and
   aren't resisted by the loads. Each follows on from the ones before it, so it may take up a tie that
   they slackened, or go against the loads once they've driven a collapse. A bar may be off by a

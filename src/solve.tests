@@ -290,6 +290,16 @@ test "a joint isn't held by a tie whose pull is only rounding error" {
   expect moving(parse.read_truss(faint_tie)) == "H:xy"
 }
 
+test "a sway that balances its loads is free, though a kink has it slacken a taut tie by a hair" {
+  truss = sketch("""
+    section thick steel custom 50000 1
+    joint A 1.9999999 -1e-7; joint B 2 1.00000002; joint C 2 2; joint D 3 2
+    support A pin; support B roller; support D roller; load B -1 0; load C 1 1
+    tie BD B D s; tie AB A B s; tie AD A D s; tie BC B C thick; bar CD C D s; tie AC A C s
+    """)
+  expect moving(truss) == "B:x C:x D:x"
+}
+
 test "a mechanism is refused, though its stiffnesses differ too widely to find its forces" {
   gable = """
     section hair steel rod 1e-9; joint A 0 0; joint B 8 0; joint C 4 3; support A pin

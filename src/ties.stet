@@ -16,6 +16,9 @@ const push_under_pinch = 0.99
 const faint_load_share = 1e-4
 const faint_force_share = 100.0 * least_force
 
+// In kN. If pinches of 1 kN take more force than this to hold, the truss is almost a mechanism.
+const kinked_prestress = 1e4
+
 // A tie is `gone` for good once the truss has folded in a way that slackens it.
 pub table Role | is_in_place: Bool {
   bar          | true
@@ -62,14 +65,14 @@ pub fn settle(
 pub data Pinched { folds: List<List<Vector>>, folded_ties: List<Size>, prestress: List<F64> }
 
 // Returns true if a slight kink could have hidden a fold. It can leave a tie barely taut under the
-// loads, or make the pinched forces so large that a tie's push is taken for rounding.
+// loads, or leave the truss so near a mechanism that a tie's push is taken for rounding.
 pub fn Settled.may_hide_folds(self, loads: [Vector], pinched: Pinched) -> Bool {
   faint = max(
     faint_load_share * largest_magnitude(@frame.freedoms.map(freedom => freedom.part_of(loads))),
     faint_force_share * largest_magnitude(@response.forces),
   )
 
-  least_force * largest_magnitude(pinched.prestress) > 1.0 - push_under_pinch
+  largest_magnitude(pinched.prestress) > kinked_prestress
     or any member, force in @response.forces { @roles[member] == :engaged and 0.0 < force < faint }
 }
 
