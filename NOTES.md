@@ -1,20 +1,7 @@
 # Notes
 
 ## Open questions
-- **Is a frame with a little play a mechanism?** When weight shortens the posts of a cross-braced
-  panel, both of its ties go slack, and it can sway a hair before one catches it. Read to the
-  letter, the spec refuses it, and with it most cross-braced frames. Here it's solved, since the
-  sway can't go on without stretching a tie, and the report names the joints that have play.
-- **Do the loads count in deciding what can move?** A weight that hangs from two ties could be
-  lifted without stretching either. Here a movement that the loads resist isn't free, so that truss
-  is solved. The same truss with no load is refused.
-- **Should a joint that's only held by a slight kink be refused?** If a joint between two bars is in
-  line to the millimeter and nothing else holds it, the truss holds so long as no force bends that
-  kink. Drawn exactly in line, it's refused. The alternative is to count a millimeter or so as in line.
-- **Should there be a limit on stretch, as there is on turning?** A rubber block can be shown squashed
-  by more than its own length, and still hold. Steel and timber yield long before that.
-- **Should a refusal single out the tie that starts a collapse?** With one tie the wrong way round in
-  a girder, it also lists sound ties that could go slack once the girder is falling.
+None.
 
 ## Rules that must always hold
 1. A truss that can move without stretching a member is refused, gets no forces, and I'm told which
@@ -30,6 +17,15 @@
 9. A steady frame is never failed as unsteady, even if it has slack ties or play.
 
 ## Other rules
+- A frame whose play a slack tie catches is solved, and the joints that have play are named. So a
+  cross-braced panel isn't a mechanism when weight shortens its posts and slackens both of its ties.
+- A movement that the loads resist isn't free. So a weight that hangs from two ties is solved, and
+  the same truss with no load is refused.
+- A joint that's only held by a millimeter's kink is taken as drawn. The truss is solved and judged
+  like any other, so it still has to be steady. Drawn exactly in line, it's refused.
+- There's no limit on stretch. A soft member can be shown squashed by more than its own length.
+- A refusal needn't single out the tie that starts a collapse. It may also list sound ties that could
+  go slack once the truss is falling.
 - A tie that's idle can't brace against a movement that would shorten it. So a panel with one
   diagonal tie and no shear is refused, while any shear that pulls the tie lets it stand.
 - A refusal names every joint that's free, apart from a part that its own loads hold taut and that
