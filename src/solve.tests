@@ -271,6 +271,19 @@ test "a slight kink doesn't keep a free joint out of a refusal for another movem
   expect moving(truss) is some(named) and named.contains("j2_0:y") and named.contains("E:y")
 }
 
+test "a refusal names a free joint that kinks hide, though no force looks suspect" {
+  // D's only tie is above it. As B rises, the kinks leave the chord enough length for D to rise
+  // too.
+  truss = sketch("""
+    joint A 0 0; joint B 1 -1e-9; joint C 2 0; joint D 3 2e-7; joint E 4 0
+    joint F 1 0.3; joint G 2 0.6; joint H 3 0.3; support A pin; support E pin; load C 0 -3
+    bar AB A B s; bar BC B C s; bar CD C D s; bar DE D E s
+    bar AF A F s; bar FG F G s; bar GH G H s; bar HE H E s
+    tie BF B F s; tie CG C G s; tie DH D H s; tie BG B G s; tie FC F C s; tie CH C H s
+    """)
+  expect moving(truss) == "B:y D:y F:xy H:xy"
+}
+
 test "the search by shape isn't put off by several ties that each stretch by a hair" {
   truss = sketch("""
     joint A 0 0; joint B 1 0; joint C 2 0; joint D 3 0; joint E 4 -2e-8; support A pin; support E pin
