@@ -10,7 +10,7 @@ import ./results { Verdict }
 import ./samples { sketch }
 import ./solve { MovingJoint, Solution, solve }
 import ./steadiness { is_steady }
-import ./truss { Joint, Material, Member, Section, Support, Truss }
+import ./truss { Joint, Material, Member, Section, Support, Truss, Vector }
 
 // 3 to 5 joints on a grid of whole meters.
 fn small_truss(seed: Int) -> Truss {
@@ -613,15 +613,17 @@ fn tied_roof(seed: Int) -> Truss {
   sketch(text)
 }
 
+fn nudge(edit rng: random.Rng) -> Vector {
+  steps = vec2(F64(rng.between(-2, 2)), F64(rng.between(-2, 2)))
+  steps.scale(1.0 / F64(10.pow(rng.between(3, 8))))
+}
+
 // Moves a joint or two by 10 nm to 1 mm, and may make a member absurdly thin. If anything is then
 // exactly free, the truss has to be refused. Returns whether it is.
 fn compare_flawed(drawn: Truss, seed: Int) -> Bool {
   var rng = random.new(seed + 1), truss = copy drawn
   kinked = rng.sample(List.filled_by(truss.joints.size, joint => joint), rng.between(1, 2))
-  for joint in kinked {
-    nudge = vec2(F64(rng.between(-2, 2)), F64(rng.between(-2, 2)))
-    truss.joints[joint].at += nudge.scale(1.0 / F64(10.pow(rng.between(3, 8))))
-  }
+  for joint in kinked { truss.joints[joint].at += nudge(edit rng) }
 
   for edit member in truss.members {
     if rng.chance(0.01) { member.section.area *= 1e-20 }
@@ -676,4 +678,53 @@ test "many roofs are refused if they can move, whatever slight kinks or thin mem
   set_time_limit(120s)
   refused = List.filled_by(3000, seed => seed).count(seed => compare_flawed(tied_roof(seed), seed))
   expect 300 <= refused <= 2700
+}
+
+// Returns true if some motion moves this unknown by a ten-thousandth of the most that any moves.
+fn Model.can_move_far(self, motions: Motions, unknown: Int) -> Bool {
+  motions.can_vary(@unit(unknown)) and [-1, 1].any(direction => {
+    var bounded = copy motions
+    for other in 0..@unknowns.size {
+      for side in [-1, 1] {
+        var limit = @unit(other).map(weight => side * weight)
+        limit[unknown] -= 10_000 * direction
+        bounded.limits.push(limit)
+      }
+    }
+
+    bounded.can_vary(@unit(unknown))
+  })
+}
+
+// Kinks a roof in several places. A refusal has to name each joint that can then move far without
+// disturbing a load, even if that moves the kinks too. Returns whether it's refused.
+fn compare_kinked_roof(seed: Int) -> Bool {
+  var rng = random.new(seed + 1), truss = tied_roof(seed)
+  for edit joint in truss.joints {
+    if joint.name == "E" and rng.chance(0.5) { joint.support = :roller }
+    if rng.chance(0.4) { joint.at += nudge(edit rng) }
+  }
+
+  model = Model(truss, units_per_meter: 1e8)
+  var motions = model.free_motions(truss)
+  for at, load in model.loads {
+    if load != 0 { motions.hold(model.unit(at)) }
+  }
+
+  named = named_joints(truss)
+  for at, is_named in model.named_by(named) {
+    expect is_named or not model.can_move_far(motions, at)
+  }
+
+  not named.is_empty()
+}
+
+test "a refusal names the joints that are free among several kinks" (seed: u32) {
+  set_time_limit(120s)
+  _ = compare_kinked_roof(seed)
+}
+
+test "many refusals name the joints that are free among several kinks" {
+  set_time_limit(120s)
+  expect 300 <= List.filled_by(3000, seed => seed).count(compare_kinked_roof) <= 2700
 }
