@@ -139,7 +139,10 @@ tested that they check what's said here.
   a slow model on 3,000 trusses and on generated ones, of 3 to 12 joints, on and off a grid. The model
   decides what can move in exact arithmetic.
 - That a truss which is plainly free is refused, and doesn't get exit code 4. This is compared with
-  the model on trusses with kinks of 10 nm to 1 mm, and with absurdly thin members.
+  the model on trusses with kinks of 10 nm to 1 mm, and with absurdly thin members. There, a joint
+  has to be named if it can move without disturbing a load or a kink. In kinked roofs, so does one
+  that disturbs only kinks, if it moves a ten-thousandth as far as any other joint in one of the basic
+  movements that all the rest are mixes of.
 - That no member turns too far anywhere else in the play of a truss that holds. The model tries every
   end of the play.
 - That the check of steadiness follows the rule above. It's compared with the model a ten-thousandth

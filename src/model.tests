@@ -680,20 +680,25 @@ test "many roofs are refused if they can move, whatever slight kinks or thin mem
   expect 300 <= refused <= 2700
 }
 
-// Returns true if some motion moves this unknown by a ten-thousandth of the most that any moves.
-fn Model.can_move_far(self, motions: Motions, unknown: Int) -> Bool {
-  motions.can_vary(@unit(unknown)) and [-1, 1].any(direction => {
-    var bounded = copy motions
-    for other in 0..@unknowns.size {
-      for side in [-1, 1] {
-        var limit = @unit(other).map(weight => side * weight)
-        limit[unknown] -= 10_000 * direction
-        bounded.limits.push(limit)
-      }
-    }
+// Returns motions that all the others are mixes of. It tries holding each choice of the limits
+// at 0.
+fn Motions.edges(self) -> List<List<Integer>> {
+  var choices: List<Motions> = [self]
+  for limit in @limits {
+    var held = choices.filter(choice => choice.basis.size > 1)
+    for edit choice in held { choice.hold(limit) }
+    choices += held
+  }
 
-    bounded.can_vary(@unit(unknown))
-  })
+  one_way = Set.of(choices.flat_map(choice => choice.basis)).keys()
+  (one_way + one_way.map(motion => motion.map(part => part.neg()))).filter(
+    motion => @limits.all(limit => dot(limit, motion).sign() <= 0)
+  )
+}
+
+// Returns true if this unknown moves at least a ten-thousandth as far as any other.
+fn moves_far(motion: [Integer], unknown: Int) -> Bool {
+  motion.all(part => part.magnitude.compare(motion[unknown].mul_int(10_000).magnitude) <= 0)
 }
 
 // Kinks a roof in several places. A refusal has to name each joint that can then move far without
@@ -711,9 +716,9 @@ fn compare_kinked_roof(seed: Int) -> Bool {
     if load != 0 { motions.hold(model.unit(at)) }
   }
 
-  named = named_joints(truss)
+  (named, edges) = (named_joints(truss), motions.edges())
   for at, is_named in model.named_by(named) {
-    expect is_named or not model.can_move_far(motions, at)
+    expect is_named or not edges.any(edge => moves_far(edge, at))
   }
 
   not named.is_empty()

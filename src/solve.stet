@@ -64,28 +64,24 @@ pub fn solve(truss: Truss) -> Outcome {
 
   // A truss can be a mechanism even if floats can't find the forces in it.
   settle_ties(truss) catch Imprecise(_) {
-    :mechanism(refuse(truss, with_missed_folds(truss, Folds { may_be_more: true })))
+    :mechanism(refuse(truss, with_missed_folds(truss, Folds {})))
   }
 }
 
-// The motions found so far, and the ties that may go slack in them. `may_be_more` says that
-// rounding could have hidden others.
-data Folds { motions: List<List<Vector>> = [], ties: List<Size> = [], may_be_more: Bool = false }
+// The motions found so far, and the ties that may go slack in them.
+data Folds { motions: List<List<Vector>> = [], ties: List<Size> = [] }
 
 fn settle_ties(truss: Truss) -> Outcome {
   frame = Frame(truss)
   loads = truss.joints.map(joint => joint.load)
   settled = ties.settle(frame, first_roles(truss), loads)
   unresisted = settled.unresisted_folds()
-  first = Folds {
-    motions: settled.folds + unresisted.folds,
-    ties: unresisted.folded_ties,
-    may_be_more: settled.may_hide_folds(loads, unresisted),
-  }
-
+  first = Folds { motions: settled.folds + unresisted.folds, ties: unresisted.folded_ties }
   has_folded = not first.motions.is_empty()
-  folds = with_missed_folds(truss, with_hidden_folds(truss, first))
-  if has_folded or not folds.motions.is_empty() { return :mechanism(refuse(truss, folds)) }
+  if has_folded or settled.may_hide_folds(loads, unresisted) {
+    folds = with_missed_folds(truss, with_hidden_folds(truss, first))
+    if has_folded or not folds.motions.is_empty() { return :mechanism(refuse(truss, folds)) }
+  }
 
   // A truss that can move too far within its play is shown there, and so it's judged there.
   loose = settled.play()
@@ -133,9 +129,8 @@ fn with_hidden_folds(truss: Truss, take first: Folds) -> Folds {
       unresisted = settled.unresisted_folds()
       folds = settled.folds + unresisted.folds
       folded_ties = unresisted.folded_ties
-      all.may_be_more = all.may_be_more or settled.may_hide_folds(loads, unresisted)
     } catch Imprecise(_) {
-      return Folds { ..all, may_be_more: true }
+      return all
     }
   }
 }
@@ -147,13 +142,11 @@ fn take_off(edit loads: List<Vector>, joints: [MovingJoint]) {
   }
 }
 
-// Keeps the folds that pass their check. If rounding has got in the way, this searches again by the
-// truss's shape alone, which neither a slight kink nor a thin member can upset.
+// Keeps the folds that pass their check. Rounding may have hidden others, so this searches again by
+// the truss's shape alone, which neither a slight kink nor a thin member can upset.
 fn with_missed_folds(truss: Truss, take folds: Folds) -> Folds {
   // If the rest of the truss is almost a mechanism too, rounding can make a motion seem free.
   var motions = free_motions(truss, folds.motions)
-  if motions.size == folds.motions.size and not folds.may_be_more { return folds }
-
   folds.motions = copy motions
   named = moving_joints(truss, motions)
   var loads = truss.joints.map(joint => joint.load)
