@@ -733,3 +733,7 @@ test "many refusals name the joints that are free among several kinks" {
   set_time_limit(120s)
   expect 300 <= List.filled_by(3000, seed => seed).count(compare_kinked_roof) <= 2700
 }
+
+test "a refusal names a free joint in the rare roofs where one kink limits how far another moves" {
+  expect compare_kinked_roof(each(1004482, 1018358, 1020972, 1077618, 2029795, 2071557, 4080621))
+}

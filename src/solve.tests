@@ -297,6 +297,18 @@ test "the search by shape isn't put off by several ties that each stretch by a h
     == ["B", "F"]
 }
 
+test "a refusal names a joint that only moves a little, as far as two kinks allow" {
+  // As H rises, its kink lets G shift by a hair. That's enough for F to sink by 0.3% as much.
+  truss = sketch("""
+    joint A 1e-6 -1e-6; joint B 1 0; joint C 2 0; joint D 3 0; joint E 4 0
+    joint F 1 0.4; joint G 2 0.8; joint H 2.99999999 0.40000001; support A pin; support E pin
+    bar AB A B s; bar BC B C s; bar CD C D s; bar DE D E s
+    bar AF A F s; bar FG F G s; bar GH G H s; bar HE H E s
+    tie BF B F s; tie CG C G s; tie BG B G s; tie FC F C s
+    """)
+  expect moving(truss) is some(named) and named.contains("F:xy")
+}
+
 const faint_tie: [u8] = embed "../test/faint_tie.truss"
 
 test "a joint isn't held by a tie whose pull is only rounding error" {
