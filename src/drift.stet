@@ -14,6 +14,10 @@ const tether = 1e-13
 // rounding, because a slight kink times a small load can make a motion seem all but free.
 const stray_share = 1e-12
 
+// A motion that strays by a share s opens a gap of about 1 / s. So only one that counts as free can
+// open a gap this wide.
+const wide_gap = 1e9
+
 // A step uses up at most this share of any pull or gap.
 const step_share = 0.9
 
@@ -42,16 +46,21 @@ pub fn Gauges.drift(self) -> List<F64>? {
 
   // A motion that's almost free has drifted a little too. This leaves that out, by asking how the
   // drift would go on if the tethers were weaker still. Any gap that would shrink is closed first.
+  // If that closes a wide gap, it would leave out a free motion too, so the drift is kept whole.
   tethered = place.map(part => part * tether * tether)
+  var has_closed_wide = false
   loop {
     motion = @respond(tensions, tethered, 0.0)
     excess = @one_way.map(gauge => max(read(gauge, motion), 0.0))
     stray = norm(@fixed.map(gauge => read(gauge, motion)) + excess)
-    if stray < stray_share * norm(motion) { return motion }
+    if stray < stray_share * norm(motion) {
+      return if has_closed_wide { place } else { motion }
+    }
 
     var has_closed = false
     for at, edit tension in tensions {
       if excess[at] > 0.0 and tension.gap > 1.0 {
+        has_closed_wide = has_closed_wide or tension.gap > wide_gap
         tension = Tension {}
         has_closed = true
       }
