@@ -15,6 +15,11 @@ None.
 7. A mistake in my file is pointed out, and never guessed at.
 8. A frame that isn't steady is never passed, however small a part of the truss is at fault.
 9. A steady frame is never failed as unsteady, even if it has slack ties or play.
+10. Each combination gets the forces and verdict that its loads would get in a file of their own, and
+    the supports balance those loads.
+11. The report on combinations never passes a truss that fails or folds under any of them, and shows
+    every member exactly once, with the least margin that any gives it.
+12. No load that I wrote is silently left out.
 
 ## Other rules
 - A frame whose play a slack tie catches is solved, and the joints that have play are named. So a
@@ -43,7 +48,13 @@ None.
 - A force below a billionth of the largest one counts as none, and its member is idle. If that would
   free a joint that's held taut by over a millionth of all the loads, the joint isn't named, and a
   truss with no other free joint can't be solved accurately.
-- Loads on one joint that cancel but for rounding count as no load.
+- Loads on one joint that cancel but for rounding count as no load, whichever cases they come from.
+  A member's weight is only taken as exact to a billionth, since its length is rounded too.
+- A case counts as used even if its only factor is zero. A weight for a material that no member is
+  made of adds nothing, but its case exists.
+- Of equal margins, the last line of the report on combinations names the first member, and then that
+  member's first combination. If nothing moves, the first joint is said to move most.
+- If several combinations can't be solved accurately, the error names them all.
 - A truss moves too far if any member turns by more than 0.05 radians, about 3°. It still gets its
   figures, but it fails.
 - A shallow arch that would snap through fails, as any frame does that isn't steady. The last line
@@ -55,10 +66,12 @@ None.
 - A margin is printed rounded down, and one above 999 as `>999`. A margin of exactly 1 holds, and
   one that's under 1 by no more than a trillionth is rounding error, and counts as 1.
 - Only the first mistake in a file is reported, and statements are checked by kind, in the order of
-  README.md's table.
+  README.md's table. In a file with combinations, a case that none uses comes after those, and is
+  reported at the first line that names it. In a file with none, naming any case is a mistake.
 - A line ends with LF, CR LF or a lone CR.
-- Names are case-sensitive, and have no spaces or `#`. Bars and ties share one set of names.
+- Names are case-sensitive, and have no spaces or `#`. Bars and ties share one set of names. A case
+  and a combination may have the same name.
 - A joint has at most one support, and a file needs at least one member. Two joints may be in the same
   place if no member joins them, and members that cross aren't joined.
-- A number can't be beyond ±1e15. A size, a material's figure or a member's length can't be below
-  1e-9.
+- A number can't be beyond ±1e15. A size, a material's figure, a density or a member's length can't
+  be below 1e-9. These limits are on what's written, and not on a load once it's multiplied.
