@@ -305,6 +305,43 @@ test "with no load, every member is idle" with scenarios {
   })
 }
 
+test "a truss carries its own weight" with scenarios {
+  input = """
+    material pine 11 21
+    material steel 210 235
+    section timber pine rect 75 150
+    section rod steel rod 12
+    joint A 0 0
+    joint B 5 0
+    joint C 1.8 2.4
+    support A pin
+    support B roller
+    weight pine 500
+    weight steel 7850
+    load C 0 -2
+    bar AC A C timber
+    bar CB C B timber
+    tie AB A B rod
+    """
+  stdout = """
+    member  kind  state    force kN  margin  against
+    AC      bar   pushing     1.755   36.25  buckling
+    CB      bar   pushing     1.316   27.19  buckling
+    AB      tie   pulling     1.053   25.24  yielding
+
+    joint  right mm   up mm
+    A         0.000   0.000
+    B         0.222   0.000
+    C         0.150  -0.166
+
+    HOLDS: the least margin is 25.24, in AB.
+
+    """
+  with_tool(() => {
+    expect run_command("", input: input) == CommandResult { stdout }
+  })
+}
+
 test "reads a file or standard input" with scenarios {
   with_tool(() => {
     expect run_command("", input: gable) == run_command("gable")

@@ -1,7 +1,8 @@
 // Reads a truss file, whose format README.md describes, and converts its units to m and kN.
-import math { exact_sum, pi }
+import math { pi }
 import vectors { vec2 }
-import ./truss { Joint, Kind, Material, Member, Section, Support, Truss, Vector }
+import ./loads { Load, loaded, own_weight }
+import ./truss { Joint, Kind, Material, Member, Section, Support, Truss }
 
 // The line is none for a mistake in the file as a whole.
 pub data Mistake { line: Int?, message: Text }
@@ -22,6 +23,7 @@ table Keyword | operands: Str {
   joint       | "NAME X Y"
   support     | "JOINT pin|roller|wall-roller"
   load        | "JOINT FX FY"
+  weight      | "MATERIAL DENSITY"
   bar         | "NAME JOINT JOINT SECTION"
   tie         | "NAME JOINT JOINT SECTION"
 }
@@ -88,7 +90,9 @@ type Draft {
   sections: Map<Text, Section> = Map(),
   joint_positions: Map<Text, Size> = Map(),
   member_positions: Map<Text, Size> = Map(),
-  loads_by_joint: Map<Size, List<Vector>> = Map(),
+  materials_by_section: Map<Text, Text> = Map(),
+  densities_by_material: Map<Text, F64> = Map(),
+  loads: List<Load> = [],
 }
 
 fn Draft.add_material(edit self, statement: Statement) {
@@ -105,6 +109,7 @@ fn Draft.add_section(edit self, statement: Statement) {
   statement.check_new(@sections, "section", name)
   material = statement.look_up(@materials, "material", material_name)
   (area, inertia) = statement.shape(statement.words[2..])
+  @materials_by_section[name] = material_name
   @sections[name] = Section {
     material,
     area: area * millimeter.powi(2),
@@ -134,14 +139,14 @@ fn Draft.add_support(edit self, statement: Statement) {
 fn Draft.add_load(edit self, statement: Statement) {
   [name, x, y] = statement.words else fail statement.wrong_form()
   joint = statement.look_up(@joint_positions, "joint", name)
-  @loads_by_joint.get_or_insert(joint, []).push(vec2(statement.number(x), statement.number(y)))
+  @loads.push(Load { joint, force: vec2(statement.number(x), statement.number(y)) })
 }
 
-// Loads that cancel come to exactly 0, since even what rounding leaves could hold a tie taut.
-fn net_load(parts: [F64]) -> F64 {
-  total = exact_sum(parts)
-  rounding = F64.epsilon() * parts.sum(part => part.abs())
-  if total.abs() <= rounding { 0.0 } else { total }
+fn Draft.add_weight(edit self, statement: Statement) {
+  [name, density] = statement.words else fail statement.wrong_form()
+  _ = statement.look_up(@materials, "material", name)
+  if @densities_by_material.has(name) { fail statement.mistake("`{name}` already has a weight") }
+  @densities_by_material[name] = statement.positive(density)
 }
 
 fn Draft.add_member(edit self, statement: Statement, kind: Kind) {
@@ -157,6 +162,11 @@ fn Draft.add_member(edit self, statement: Statement, kind: Kind) {
 
   if @truss.span(member).length() < smallest_size {
     fail statement.mistake("both ends of `{name}` are in the same place")
+  }
+
+  material = @materials_by_section.get(section) else panic("each section has a material")
+  if @densities_by_material.get(material) is some(density) {
+    @loads.append(own_weight(@truss, member, density))
   }
 
   @member_positions[name] = @truss.members.size
@@ -196,19 +206,15 @@ pub fn read_truss(input: [u8]) -> Truss {
       :joint => draft.add_joint(statement)
       :support => draft.add_support(statement)
       :load => draft.add_load(statement)
+      :weight => draft.add_weight(statement)
       :bar => draft.add_member(statement, :bar)
       :tie => draft.add_member(statement, :tie)
     }
-  }
-
-  for joint, loads in draft.loads_by_joint {
-    draft.truss.joints[joint].load =
-      vec2(net_load(loads.map(load => load.x)), net_load(loads.map(load => load.y)))
   }
 
   if draft.truss.members.is_empty() {
     fail Mistake { line: none, message: "there are no bars or ties" }
   }
 
-  draft.truss
+  loaded(draft.truss, draft.loads)
 }

@@ -84,7 +84,7 @@ test "each shape has its handbook area and inertia" {
 
 test "a mistake is reported with its line" {
   (line, message) = each(
-    ("beam x", "`beam` isn't one of material, section, joint, support, load, bar, tie"),
+    ("beam x", "`beam` isn't one of material, section, joint, support, load, weight, bar, tie"),
     ("joint C 1", "expected `joint NAME X Y`"),
     ("joint C 1 2 3", "expected `joint NAME X Y`"),
     ("material oak 11", "expected `material NAME MODULUS YIELD`"),
@@ -94,6 +94,10 @@ test "a mistake is reported with its line" {
     ("support A pin roller", "expected `support JOINT pin|roller|wall-roller`"),
     ("load B -5", "expected `load JOINT FX FY`"),
     ("load B 0 -5 kN", "expected `load JOINT FX FY`"),
+    ("weight steel", "expected `weight MATERIAL DENSITY`"),
+    ("weight oak 700", "there's no material named `oak`"),
+    ("weight steel 0", "`0` has to be above zero"),
+    ("weight steel -7850", "`-7850` has to be above zero"),
     ("bar x A B", "expected `bar NAME JOINT JOINT SECTION`"),
     ("tie x A B thin 2", "expected `tie NAME JOINT JOINT SECTION`"),
     ("joint C inf 2", "`inf` isn't a number"),
@@ -116,6 +120,13 @@ test "a mistake is reported with its line" {
     ("section s steel tube 20 10", "a tube of 20 can't have that wall"),
   )
   expect read_truss("{sample}\n{line}") fails Mistake { line: 12, message }
+}
+
+test "a material has one weight at most" {
+  expect read_truss("{sample}\nweight steel 7850\nweight steel 7850") fails Mistake {
+    line: 13,
+    message: "`steel` already has a weight",
+  }
 }
 
 test "a shape that's unknown, or has the wrong number of sizes, is a mistake" {
