@@ -13,6 +13,30 @@ const weight_rounding = 1e-9
 // `rounding` is the share of the force by which it may be off.
 pub data Load { joint: Size, force: Vector, rounding: F64 = F64.epsilon() }
 
+// `case` is a position in the design's list of cases.
+pub data Share { factor: F64, case: Size }
+
+pub data Combination { name: Text, shares: List<Share> }
+
+// All that a file holds. If it has combinations, its loads are in `cases`, and none is on `truss`.
+pub data Design { truss: Truss, cases: List<List<Load>>, combinations: List<Combination> }
+
+// Returns the truss with this combination's loads on it.
+pub fn Design.under(self, combination: Combination) -> Truss {
+  var loads = List<Load>()
+  for share in combination.shares {
+    for load in @cases[share.case] { loads.push(load.times(share.factor)) }
+  }
+
+  loaded(@truss, loads)
+}
+
+fn Load.times(self, factor: F64) -> Load {
+  // Both the factor and the product are rounded, unless the factor is 1 or -1.
+  added = if factor.abs() == 1.0 { 0.0 } else { F64.epsilon() }
+  Load { ..self, force: @force.scale(factor), rounding: @rounding + added }
+}
+
 // Returns half of the member's weight on each of its ends. The density is in kg/m³.
 pub fn own_weight(truss: Truss, member: Member, density: F64) -> List<Load> {
   kilonewtons = density * member.section.area * truss.span(member).length() * gravity / 1000.0

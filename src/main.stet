@@ -1,4 +1,4 @@
-// truss [FILE]
+// truss [--only NAME] [FILE]
 //
 // Reads a truss from the named file or standard input, and prints what the check found.
 import cli
@@ -7,13 +7,15 @@ import system
 import ./check { Checked, check_truss }
 import ./parse
 import ./report
+import ./truss { Truss }
 
 // Checks a pin-jointed plane truss.
 data Options {
   file: cli.FileOrDash?,  // the truss, or standard input if there's none
+  only: Text?,            // solve just this combination, and report on it in full
 }
 
-Options is cli.Cli { file as "FILE" }
+Options is cli.Cli { file as "FILE", only as "--only NAME" }
 
 table Exit    | code: u8 {
   holds       | 0
@@ -47,13 +49,46 @@ fn main() -> u8 {
 }
 
 fn check_file(options: Options) -> u8 {
-  // The truss that's checked is the one that was read.
-  claim before check_truss(checked) {
-    last parse.read_truss(_) returned parsed and identical(parsed, checked)
+  // The truss that's checked is the one that was read, under the combination that was asked for.
+  claim before check_one(checked) {
+    last parse.read_design(_) returned design and match options.only {
+      none => design.combinations.is_empty() and identical(checked, design.truss)
+      some(name) => any combination in design.combinations {
+        combination.name == name and identical(checked, design.under(combination))
+      }
+    }
   }
 
+  // The output and the exit code are those of the check. With no check, nothing is printed.
+  claim never uses Stdout except [check_one]
+  claim check_one.calls.size <= 1
+  claim every check_one(_) returned code { result == code }
+  claim if check_one never called { result == 2 }
+
+  input = io.reader_or_stdin(options.file?.path()).read_all() catch e {
+    return stop(:bad_input, "{e}")
+  }
+
+  design = parse.read_design(input) catch mistake {
+    place = if mistake.line is some(line) { "line {line}: " } else { "" }
+    return stop(:bad_input, "{place}{mistake.message}")
+  }
+
+  if options.only is some(name) {
+    combination = design.combinations.first_where(combination => combination.name == name)
+      else return stop(:bad_input, "there's no combination named `{name}`")
+    return check_one(design.under(combination))
+  }
+
+  if design.combinations.is_empty() { return check_one(design.truss) }
+  stop(:bad_input, "choose a combination with --only")
+}
+
+fn check_one(truss: Truss) -> u8 {
+  claim before check_truss(checked) { identical(checked, truss) }
+
   // What's printed is the report on that check and nothing else, and the exit code agrees with it.
-  claim every check_truss(truss) returned checked {
+  claim every check_truss(_) returned checked {
     if io.with_stdout failed _ {
       result == 5
     } else {
@@ -66,18 +101,7 @@ fn check_file(options: Options) -> u8 {
   }
 
   // With no result, nothing is printed, and the exit code can't be taken for a verdict.
-  claim if not check_truss returned _ {
-    io.printed() == [] and result == if check_truss called { 4 } else { 2 }
-  }
-
-  input = io.reader_or_stdin(options.file?.path()).read_all() catch e {
-    return stop(:bad_input, "{e}")
-  }
-
-  truss = parse.read_truss(input) catch mistake {
-    place = if mistake.line is some(line) { "line {line}: " } else { "" }
-    return stop(:bad_input, "{place}{mistake.message}")
-  }
+  claim if not check_truss returned _ { io.printed() == [] and result == 4 }
 
   checked = check_truss(truss) catch _ {
     return stop(

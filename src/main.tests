@@ -515,3 +515,152 @@ test "each member has one printed row, and the exit code agrees" (hangers: Hange
     expect parts[2][0].starts_with(if is_overloaded { "FAILS: " } else { "HOLDS: " })
   })
 }
+
+const king_post_roof = """
+  material pine 11 21
+  material steel 210 235
+  section timber pine rect 75 150
+  section rod steel rod 12
+  joint left-eave 0 0
+  joint middle 4 0
+  joint right-eave 8 0
+  joint left 2 1.5
+  joint right 6 1.5
+  joint ridge 4 3
+  support left-eave pin
+  support right-eave roller
+  bar left-beam left-eave middle timber
+  bar right-beam middle right-eave timber
+  bar left-lower left-eave left timber
+  bar left-upper left ridge timber
+  bar right-upper ridge right timber
+  bar right-lower right right-eave timber
+  bar left-strut middle left timber
+  bar right-strut middle right timber
+  tie king-post middle ridge rod
+  weight pine 420 dead
+  weight steel 7850 dead
+  load left 0 -1.5 dead
+  load ridge 0 -1.5 dead
+  load right 0 -1.5 dead
+  load left 0 -4 snow
+  load ridge 0 -4 snow
+  load right 0 -3 snow
+  load left -1.8 2.4 wind
+  load ridge 0 2.4 wind
+  load right 1.8 2.4 wind
+  combination snowy 1.35 dead 1.5 snow
+  combination gale 0.9 dead 1.5 wind
+  combination storm 1.35 dead 1.5 snow 0.9 wind
+  combination bare 1 wind
+
+  """
+
+test "--only reports in full on one combination, though others fold" with scenarios {
+  stdout = """
+    member       kind  state    force kN  margin  against
+    left-beam    bar   pulling    16.262   14.52  yielding
+    right-beam   bar   pulling    15.262   15.47  yielding
+    left-lower   bar   pushing    20.327    4.50  buckling
+    left-upper   bar   pushing    13.444    6.81  buckling
+    right-upper  bar   pushing    13.444    6.81  buckling
+    right-lower  bar   pushing    19.077    4.80  buckling
+    left-strut   bar   pushing     6.883   13.30  buckling
+    right-strut  bar   pushing     5.633   16.26  buckling
+    king-post    tie   pulling     7.934    3.34  yielding
+
+    joint       right mm   up mm
+    left-eave      0.000   0.000
+    middle         0.526  -2.798
+    right-eave     1.019   0.000
+    left           1.142  -2.207
+    right         -0.107  -2.144
+    ridge          0.494  -1.795
+
+    HOLDS: the least margin is 3.34, in king-post.
+
+    """
+  with_tool(() => {
+    expect run_command("--only snowy", input: king_post_roof) == CommandResult { stdout }
+
+    gale = run_command("--only gale", input: king_post_roof)
+    expect gale.exit_code == 3 and gale.stdout.starts_with("REFUSED: ")
+  })
+}
+
+test "--only needs a combination that exists" with scenarios {
+  refused = CommandResult { exit_code: 2, stderr: "truss: there's no combination named `snow`\n" }
+  with_tool(() => {
+    expect run_command("--only snow", input: king_post_roof) == refused
+    expect run_command("--only snow gable") == refused
+  })
+}
+
+const footbridge = """
+  material steel 210 235
+  section chord steel tube 60 4
+  section rod steel rod 16
+  joint A 0 0
+  joint B 3 0
+  joint C 6.5 0
+  joint D 9 0
+  joint E 3 2
+  joint F 6.5 2
+  support A pin
+  support D roller
+  bar AB A B chord
+  bar BC B C chord
+  bar CD C D chord
+  bar AE A E chord
+  bar EF E F chord
+  bar FD F D chord
+  bar BE B E chord
+  bar CF C F chord
+  tie BF B F rod
+  tie CE C E rod
+  weight steel 7850 dead
+  load B 0 -3 dead
+  load C 0 -3 dead
+  load B 0 -12 left
+  load C 0 -11 right
+  combination crowd-left 1.35 dead 1.5 left
+  combination crowd-right 1.35 dead 1.5 right
+  combination full 1.35 dead 1.5 left 1.5 right
+
+  """
+
+test "--only still has the whole file checked for mistakes" with scenarios {
+  stderr = "truss: line 30: no combination uses the case `rihgt`\n"
+  with_tool(() => {
+    expect run_command("--only full", input: footbridge + "load C 0 -2 rihgt\n")
+      == CommandResult { exit_code: 2, stderr }
+  })
+}
+
+const uneven_roof = """
+  material pine 11 21
+  material steel 210 355
+  section rafter pine rect 150 150
+  section rod steel rod 24
+  joint A 0 0
+  joint B 6 0
+  joint C 2.8 0.2
+  support A pin
+  support B roller
+  load C 0 -1.5 dead
+  load C 0 -6 snow
+  combination winter 1.35 dead 1.5 snow
+  combination summer 1.35 dead
+  bar AC A C rafter
+  bar CB C B rafter
+  tie AB A B rod
+
+  """
+
+test "a load with no case isn't left out of a file with combinations" with scenarios {
+  stderr = "truss: line 17: the load on `C` needs a case, since the file has combinations\n"
+  with_tool(() => {
+    expect run_command("", input: uneven_roof + "load C 0 -1\n")
+      == CommandResult { exit_code: 2, stderr }
+  })
+}

@@ -1,7 +1,7 @@
 // Reads a truss file, whose format README.md describes, and converts its units to m and kN.
 import math { pi }
 import vectors { vec2 }
-import ./loads { Load, loaded, own_weight }
+import ./loads { Combination, Design, Load, Share, loaded, own_weight }
 import ./truss { Joint, Kind, Material, Member, Section, Support, Truss }
 
 // The line is none for a mistake in the file as a whole.
@@ -22,8 +22,9 @@ table Keyword | operands: Str {
   section     | "NAME MATERIAL SHAPE SIZE..."
   joint       | "NAME X Y"
   support     | "JOINT pin|roller|wall-roller"
-  load        | "JOINT FX FY"
-  weight      | "MATERIAL DENSITY"
+  load        | "JOINT FX FY [CASE]"
+  weight      | "MATERIAL DENSITY [CASE]"
+  combination | "NAME FACTOR CASE [FACTOR CASE]..."
   bar         | "NAME JOINT JOINT SECTION"
   tie         | "NAME JOINT JOINT SECTION"
 }
@@ -83,16 +84,29 @@ fn rectangle(width: F64, depth: F64) -> (F64, F64) {
   (width * depth, max(width, depth) * min(width, depth).powi(3) / 12.0)
 }
 
+// `line` is the first that names the case.
+type Case { name: Text, line: Int, loads: List<Load> = [], is_used: Bool = false }
+
+fn Case.unused(self) -> Mistake {
+  Mistake { line: @line, message: "no combination uses the case `{@name}`" }
+}
+
+type Weight { density: F64, case: Size? }
+
 // What has been read so far.
 type Draft {
+  has_combinations: Bool,
   truss: Truss = Truss { joints: [], members: [] },
   materials: Map<Text, Material> = Map(),
   sections: Map<Text, Section> = Map(),
   joint_positions: Map<Text, Size> = Map(),
   member_positions: Map<Text, Size> = Map(),
   materials_by_section: Map<Text, Text> = Map(),
-  densities_by_material: Map<Text, F64> = Map(),
-  loads: List<Load> = [],
+  weights_by_material: Map<Text, Weight> = Map(),
+  loads_without_case: List<Load> = [],
+  cases: List<Case> = [],
+  case_positions: Map<Text, Size> = Map(),
+  combinations: Map<Text, Combination> = Map(),
 }
 
 fn Draft.add_material(edit self, statement: Statement) {
@@ -137,16 +151,66 @@ fn Draft.add_support(edit self, statement: Statement) {
 }
 
 fn Draft.add_load(edit self, statement: Statement) {
-  [name, x, y] = statement.words else fail statement.wrong_form()
+  [name, x, y, ..] = statement.words else fail statement.wrong_form()
   joint = statement.look_up(@joint_positions, "joint", name)
-  @loads.push(Load { joint, force: vec2(statement.number(x), statement.number(y)) })
+  force = vec2(statement.number(x), statement.number(y))
+  case = @read_case(statement, "the load on `{name}`", statement.words[3..])
+  @keep(case, [Load { joint, force }])
 }
 
 fn Draft.add_weight(edit self, statement: Statement) {
-  [name, density] = statement.words else fail statement.wrong_form()
+  [name, density, ..] = statement.words else fail statement.wrong_form()
   _ = statement.look_up(@materials, "material", name)
-  if @densities_by_material.has(name) { fail statement.mistake("`{name}` already has a weight") }
-  @densities_by_material[name] = statement.positive(density)
+  if @weights_by_material.has(name) { fail statement.mistake("`{name}` already has a weight") }
+  weight = Weight {
+    density: statement.positive(density),
+    case: @read_case(statement, "the weight of `{name}`", statement.words[2..]),
+  }
+
+  @weights_by_material[name] = weight
+}
+
+// Reads the words that end a load or a weight. Returns the position of the case that they name,
+// which is added if it's new, or none if they name no case.
+fn Draft.read_case(edit self, statement: Statement, what: Str, words: [Str]) -> Size? {
+  if words.size > 1 { fail statement.wrong_form() }
+  name = words.first() else {
+    if not @has_combinations { return none }
+    fail statement.mistake("{what} needs a case, since the file has combinations")
+  }
+
+  case = Case { name, line: statement.line }
+  if not @has_combinations { fail case.unused() }
+  position = @case_positions.get_or_insert(name, @cases.size)
+  if position == @cases.size { @cases.push(case) }
+  @cases[position].line = min(@cases[position].line, statement.line)
+  position
+}
+
+fn Draft.keep(edit self, case: Size?, loads: [Load]) {
+  match case {
+    some(position) => @cases[position].loads.extend(loads)
+    none => @loads_without_case.extend(loads)
+  }
+}
+
+fn Draft.add_combination(edit self, statement: Statement) {
+  [name, _, _, ..] = statement.words else fail statement.wrong_form()
+  statement.check_new(@combinations, "combination", name)
+  var shares = List<Share>(), seen = Set<Size>()
+  for pair in statement.words[1..].chunks(2) {
+    [factor_word, case_name] = pair else fail statement.wrong_form()
+    factor = statement.number(factor_word)
+    case = statement.look_up(@case_positions, "case", case_name)
+    if not seen.add(case) {
+      fail statement.mistake("`{name}` has the case `{case_name}` twice")
+    }
+
+    @cases[case].is_used = true
+    shares.push(Share { factor, case })
+  }
+
+  @combinations[name] = Combination { name, shares }
 }
 
 fn Draft.add_member(edit self, statement: Statement, kind: Kind) {
@@ -165,8 +229,8 @@ fn Draft.add_member(edit self, statement: Statement, kind: Kind) {
   }
 
   material = @materials_by_section.get(section) else panic("each section has a material")
-  if @densities_by_material.get(material) is some(density) {
-    @loads.append(own_weight(@truss, member, density))
+  if @weights_by_material.get(material) is some(weight) {
+    @keep(weight.case, own_weight(@truss, member, weight.density))
   }
 
   @member_positions[name] = @truss.members.size
@@ -190,7 +254,7 @@ fn statements(text: Str) -> List<Statement> {
   found
 }
 
-pub fn read_truss(input: [u8]) -> Truss {
+pub fn read_design(input: [u8]) -> Design {
   text = input.utf8() else fail Mistake { line: none, message: "the file isn't UTF-8 text" }
   plain = text.trim_prefix("\u{feff}").replace("\r\n", "\n").replace("\r", "\n")
 
@@ -198,7 +262,10 @@ pub fn read_truss(input: [u8]) -> Truss {
   var in_order = statements(plain)
   in_order.sort_by(statement => min(Int(statement.keyword), Int(Keyword.bar)))
 
-  var draft = Draft {}
+  var draft = Draft {
+    has_combinations: in_order.any(statement => statement.keyword == :combination),
+  }
+
   for statement in in_order {
     match statement.keyword {
       :material => draft.add_material(statement)
@@ -207,14 +274,22 @@ pub fn read_truss(input: [u8]) -> Truss {
       :support => draft.add_support(statement)
       :load => draft.add_load(statement)
       :weight => draft.add_weight(statement)
+      :combination => draft.add_combination(statement)
       :bar => draft.add_member(statement, :bar)
       :tie => draft.add_member(statement, :tie)
     }
   }
 
+  unused = draft.cases.filter(case => not case.is_used)
+  if unused.min_by(case => case.line) is some(case) { fail case.unused() }
+
   if draft.truss.members.is_empty() {
     fail Mistake { line: none, message: "there are no bars or ties" }
   }
 
-  loaded(draft.truss, draft.loads)
+  Design {
+    truss: loaded(draft.truss, draft.loads_without_case),
+    cases: draft.cases.map(case => case.loads),
+    combinations: draft.combinations.values(),
+  }
 }

@@ -1,3 +1,5 @@
+import ./samples { read_truss }
+
 const sample = """
   tie stay B A thin   # Statements may come in any order.
   bar post A B thin
@@ -84,7 +86,10 @@ test "each shape has its handbook area and inertia" {
 
 test "a mistake is reported with its line" {
   (line, message) = each(
-    ("beam x", "`beam` isn't one of material, section, joint, support, load, weight, bar, tie"),
+    (
+      "beam x",
+      "`beam` isn't one of material, section, joint, support, load, weight, combination, bar, tie",
+    ),
     ("joint C 1", "expected `joint NAME X Y`"),
     ("joint C 1 2 3", "expected `joint NAME X Y`"),
     ("material oak 11", "expected `material NAME MODULUS YIELD`"),
@@ -92,9 +97,12 @@ test "a mistake is reported with its line" {
     ("section s", "expected `section NAME MATERIAL SHAPE SIZE...`"),
     ("support A", "expected `support JOINT pin|roller|wall-roller`"),
     ("support A pin roller", "expected `support JOINT pin|roller|wall-roller`"),
-    ("load B -5", "expected `load JOINT FX FY`"),
-    ("load B 0 -5 kN", "expected `load JOINT FX FY`"),
-    ("weight steel", "expected `weight MATERIAL DENSITY`"),
+    ("load B -5", "expected `load JOINT FX FY [CASE]`"),
+    ("load B 0 -5 kN", "no combination uses the case `kN`"),
+    ("load B 0 -5 kN down", "expected `load JOINT FX FY [CASE]`"),
+    ("weight steel", "expected `weight MATERIAL DENSITY [CASE]`"),
+    ("weight steel 7850 dead load", "expected `weight MATERIAL DENSITY [CASE]`"),
+    ("weight steel 7850 dead", "no combination uses the case `dead`"),
     ("weight oak 700", "there's no material named `oak`"),
     ("weight steel 0", "`0` has to be above zero"),
     ("weight steel -7850", "`-7850` has to be above zero"),
@@ -127,6 +135,50 @@ test "a material has one weight at most" {
     line: 13,
     message: "`steel` already has a weight",
   }
+}
+
+const with_cases = """
+  combination winter 1.35 dead 1.5 snow
+  material steel 200 250
+  material pine 11 21
+  section thin steel rod 10
+  joint A 0 0
+  joint B 3 4
+  bar post A B thin
+  weight steel 7850 dead
+  load B 0 -3 snow
+  """
+
+test "a mistake in a case or a combination is reported with its line and name" {
+  form = "expected `combination NAME FACTOR CASE [FACTOR CASE]...`"
+  (lines, message) = each(
+    ("load B 1 0 wind", "no combination uses the case `wind`"),
+    ("load B 1 0 Snow", "no combination uses the case `Snow`"),
+    ("weight pine 420 own\nload B 1 0 wind\nload A 1 0 own", "no combination uses the case `own`"),
+    ("combination gale 1 dead 0 wind", "there's no case named `wind`"),
+    ("combination gale 1 winter", "there's no case named `winter`"),
+    ("load B 0 0", "the load on `B` needs a case, since the file has combinations"),
+    ("weight pine 420", "the weight of `pine` needs a case, since the file has combinations"),
+    ("combination winter 1 dead", "there's already a combination named `winter`"),
+    ("combination deep 1 snow 1 dead 2 snow", "`deep` has the case `snow` twice"),
+    ("weight steel 7850 snow", "`steel` already has a weight"),
+    ("combination gale dead 1", "`dead` isn't a number"),
+    ("combination gale NaN dead", "`NaN` isn't a number"),
+    ("combination gale -2e15 dead", "`-2e15` is too large"),
+    ("combination gale", form),
+    ("combination gale dead", form),
+    ("combination gale 1 dead 1.5", form),
+  )
+  expect read_design("{with_cases}\n{lines}") fails Mistake { line: 10, message }
+}
+
+test "a case may weigh nothing, have a factor of zero, or share a combination's name" {
+  lines = each(
+    "weight pine 420 own\ncombination bare 1 own",
+    "load B 1 0 wind\ncombination calm 0 wind",
+    "combination snow -1 snow",
+  )
+  expect read_design("{with_cases}\n{lines}").combinations.size == 2
 }
 
 test "a shape that's unknown, or has the wrong number of sizes, is a mistake" {

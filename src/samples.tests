@@ -1,14 +1,19 @@
 // Trusses for the tests.
+import ./loads { Design }
 import ./parse
 import ./truss { Truss }
 
+pub fn read_truss(input: [u8]) -> Truss { parse.read_design(input).truss }
+
 // Reads statements that are separated by semicolons. Section `s` has EA = 100,000 kN, and yields at
 // 125 kN.
-pub fn sketch(statements: Str) -> Truss {
-  parse.read_truss(
+pub fn sketch_design(statements: Str) -> Design {
+  parse.read_design(
     "material steel 200 250\nsection s steel custom 500 200000\n" + statements.replace(";", "\n")
   )
 }
+
+pub fn sketch(statements: Str) -> Truss { sketch_design(statements).truss }
 
 // A panel that's 4 m wide and 3 m high, with no diagonal. C is above B, and D is above A.
 pub const panel = """

@@ -1,6 +1,5 @@
 import random
-import ./parse
-import ./samples { girder, panel, rising, sketch }
+import ./samples { girder, panel, read_truss, rising, sketch }
 
 // Names each joint that moves, with its directions, or returns none if the truss stands.
 fn moving(truss: Truss) -> Text? {
@@ -223,7 +222,7 @@ test "many ties settle, to an answer that doesn't depend on the order of the fil
 const nearly_square: [u8] = embed "../test/nearly_square.truss"
 
 test "a truss is solved though it's almost a mechanism on the way" {
-  expect solve(parse.read_truss(nearly_square)) is :stands(_)
+  expect solve(read_truss(nearly_square)) is :stands(_)
 }
 
 test "a joint that its load holds taut isn't named, though rounding hides its tie's force" {
@@ -251,23 +250,23 @@ test "play that a tie only catches by under a millionth gets no forces" {
 const kinked_chord: [u8] = embed "../test/kinked_chord.truss"
 
 test "a truss that collapses is refused, though the search for more folds can't be finished" {
-  expect solve(parse.read_truss(kinked_chord)) is :mechanism(found) and found.joints.size == 26
+  expect solve(read_truss(kinked_chord)) is :mechanism(found) and found.joints.size == 26
 }
 
 const two_kinks: [u8] = embed "../test/two_kinks.truss"
 
 test "a mechanism that's made of two slight kinks has its joints named" {
-  expect moving(parse.read_truss(two_kinks)) == "j0_1:x j1_0:y j1_1:xy j1_2:y j2_1:x j2_2:x"
+  expect moving(read_truss(two_kinks)) == "j0_1:x j1_0:y j1_1:xy j1_2:y j2_1:x j2_2:x"
 }
 
 const kinked_roof: [u8] = embed "../test/kinked_roof.truss"
 
 test "a joint that's plainly free is named, though the truss is slightly kinked elsewhere" {
-  expect moving(parse.read_truss(kinked_roof)) is some(named) and named.contains("j2_0:y")
+  expect moving(read_truss(kinked_roof)) is some(named) and named.contains("j2_0:y")
 }
 
 test "a slight kink doesn't keep a free joint out of a refusal for another movement" {
-  truss = parse.read_truss(concat([kinked_roof, "joint E 5 0\nbar arm j4_0 E s"]))
+  truss = read_truss(concat([kinked_roof, "joint E 5 0\nbar arm j4_0 E s"]))
   expect moving(truss) is some(named) and named.contains("j2_0:y") and named.contains("E:y")
 }
 
@@ -312,7 +311,7 @@ test "a refusal names a joint that only moves a little, as far as two kinks allo
 const faint_tie: [u8] = embed "../test/faint_tie.truss"
 
 test "a joint isn't held by a tie whose pull is only rounding error" {
-  expect moving(parse.read_truss(faint_tie)) == "H:xy"
+  expect moving(read_truss(faint_tie)) == "H:xy"
 }
 
 test "a sway that balances its loads is free, though a kink has it slacken a taut tie by a hair" {
