@@ -1,5 +1,6 @@
 // Checks an answer against statics. It works from the truss alone, and shares nothing with the
 // solver's matrices.
+import vectors { vec2 }
 import ./truss { Response, Truss, Vector, largest_magnitude }
 
 // As a share of the largest force.
@@ -34,6 +35,28 @@ pub fn keeps_supports(truss: Truss, movements: [Vector]) -> Bool {
 
 // At each joint, the members and the load cancel out, except in a direction that a support holds.
 pub fn balances(truss: Truss, take loads: List<Vector>, forces: [F64], allowed: F64) -> Bool {
+  totals = net_forces(truss, loads, forces)
+  every index, joint in truss.joints {
+    (joint.support.holds_x or totals[index].x.abs() <= allowed)
+      and (joint.support.holds_y or totals[index].y.abs() <= allowed)
+  }
+}
+
+// Returns the force that each joint's support puts on the truss, which is 0 in a direction that it
+// doesn't hold.
+pub fn reactions(truss: Truss, forces: [F64]) -> List<Vector> {
+  totals = net_forces(truss, truss.joints.map(joint => joint.load), forces)
+  List.filled_by(truss.joints.size, index => {
+    support = truss.joints[index].support
+    vec2(
+      if support.holds_x { -totals[index].x } else { 0.0 },
+      if support.holds_y { -totals[index].y } else { 0.0 },
+    )
+  })
+}
+
+// Returns the sum of the load and the members' forces at each joint.
+fn net_forces(truss: Truss, take loads: List<Vector>, forces: [F64]) -> List<Vector> {
   var totals = loads
   for index, member in truss.members {
     pull = truss.direction(member).scale(forces[index])
@@ -41,10 +64,7 @@ pub fn balances(truss: Truss, take loads: List<Vector>, forces: [F64], allowed: 
     totals[member.to] -= pull
   }
 
-  every index, joint in truss.joints {
-    (joint.support.holds_x or totals[index].x.abs() <= allowed)
-      and (joint.support.holds_y or totals[index].y.abs() <= allowed)
-  }
+  totals
 }
 
 // Each force is what the movement of the member's ends gives it, by Hooke's law. A tie whose ends

@@ -1,4 +1,3 @@
-import vectors { vec2 }
 import ./samples { sketch }
 
 // B is held between two walls by members of 100,000 kN/m each, and pushed with 10 kN.
@@ -55,4 +54,9 @@ test "the check wants balance in each direction, to a millionth of the largest f
 
   // This force balances exactly, so it's the stretch that's off.
   expect is_sound(truss, Response { movements, forces: [10.0 * (1.0 + excess)] }) == is_accepted
+}
+
+test "a support takes its members' forces and its own joint's load, where it holds" {
+  expect reactions(between_walls("bar"), [4.0, -5.0])
+    == [vec2(-4.0, 0.0), vec2(0.0, 7.0), vec2(-5.0, 0.0)]
 }
