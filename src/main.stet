@@ -5,6 +5,8 @@ import cli
 import io
 import system
 import ./check { Checked, check_truss }
+import ./combined { check_combinations }
+import ./loads { Design }
 import ./parse
 import ./report
 import ./truss { Truss }
@@ -25,6 +27,8 @@ table Exit    | code: u8 {
   imprecise   | 4
   output_lost | 5
 }
+
+const imprecise_reason = "it's almost a mechanism, or its stiffnesses differ too widely"
 
 fn stop(exit: Exit, message: Str) -> u8 {
   io.report(exit.code, "truss: {system.unquoted_line(message)}")
@@ -59,11 +63,18 @@ fn check_file(options: Options) -> u8 {
     }
   }
 
+  claim before check_all(checked) {
+    last parse.read_design(_) returned design
+      and identical(checked, design)
+      and options.only is none
+  }
+
   // The output and the exit code are those of the check. With no check, nothing is printed.
-  claim never uses Stdout except [check_one]
-  claim check_one.calls.size <= 1
+  claim never uses Stdout except [check_one, check_all]
+  claim check_one.calls.size + check_all.calls.size <= 1
   claim every check_one(_) returned code { result == code }
-  claim if check_one never called { result == 2 }
+  claim every check_all(_) returned code { result == code }
+  claim if check_one never called and check_all never called { result == 2 }
 
   input = io.reader_or_stdin(options.file?.path()).read_all() catch e {
     return stop(:bad_input, "{e}")
@@ -80,8 +91,7 @@ fn check_file(options: Options) -> u8 {
     return check_one(design.under(combination))
   }
 
-  if design.combinations.is_empty() { return check_one(design.truss) }
-  stop(:bad_input, "choose a combination with --only")
+  if design.combinations.is_empty() { check_one(design.truss) } else { check_all(design) }
 }
 
 fn check_one(truss: Truss) -> u8 {
@@ -104,10 +114,7 @@ fn check_one(truss: Truss) -> u8 {
   claim if not check_truss returned _ { io.printed() == [] and result == 4 }
 
   checked = check_truss(truss) catch _ {
-    return stop(
-      :imprecise,
-      "can't solve this accurately: it's almost a mechanism, or its stiffnesses differ too widely",
-    )
+    return stop(:imprecise, "can't solve this accurately: {imprecise_reason}")
   }
 
   (text, exit) = match checked {
@@ -118,6 +125,27 @@ fn check_one(truss: Truss) -> u8 {
     :refused(mechanism) => (report.refusal(truss, mechanism), Exit.mechanism)
   }
 
+  finish(text, exit)
+}
+
+fn check_all(design: Design) -> u8 {
+  combined = check_combinations(design) catch unsolved {
+    names = unsolved.names.join(", ")
+    return stop(:imprecise, "can't solve this accurately under {names}: {imprecise_reason}")
+  }
+
+  (text, exit) = match combined {
+    :solved(solved) => (
+      report.combined_answer(design.truss, solved),
+      if solved.all(one => one.findings.verdict is :holds) { Exit.holds } else { Exit.unsafe },
+    )
+    :refused(refused) => (report.combined_refusal(design.truss, refused), Exit.mechanism)
+  }
+
+  finish(text, exit)
+}
+
+fn finish(text: Str, exit: Exit) -> u8 {
   io.with_stdout(add => add(text)) catch e {
     return stop(:output_lost, "the output is incomplete: {e}")
   }

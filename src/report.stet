@@ -2,6 +2,7 @@
 import printf
 import unicode
 import ./check { Findings }
+import ./combined { Envelope, Refused, Solved, envelopes }
 import ./results { MemberResult, Verdict }
 import ./solve { Mechanism, MovingJoint, Solution }
 import ./truss { Truss, Vector }
@@ -64,9 +65,18 @@ fn conclusion(results: [MemberResult], verdict: Verdict) -> Text {
 }
 
 fn least_margin(results: [MemberResult]) -> Text {
-  margins = results.filter_map(row => row.margin.map(margin => (margin.factor, row.member.name)))
-  (factor, name) = margins.min_by(pair => pair.0) else return "no member carries a force"
-  "the least margin is {factor_text(factor)}, in {names([name])}"
+  (member, factor) = weakest(results) else return "no member carries a force"
+  "the least margin is {factor_text(factor)}, in {names([results[member].member.name])}"
+}
+
+// Returns the position of the first member with the least margin, and that margin.
+fn weakest(results: [MemberResult]) -> (Size, F64)? {
+  var margins = List<(Size, F64)>()
+  for member, row in results {
+    if row.margin is some(margin) { margins.push((member, margin.factor)) }
+  }
+
+  margins.min_by(pair => pair.1)
 }
 
 fn names(list: [Text]) -> Text { printf.replace_control_chars(list.join(", ")) }
@@ -82,13 +92,14 @@ fn line_up(rows: [List<Text>]) -> Text {
   unicode.format_table(rows, [:left, :left, :left, :right, :right])
 }
 
+const member_heading: List<Text> = ["member", "kind", "state", "force kN", "margin", "against"]
+
 fn member_rows(results: [MemberResult]) -> List<List<Text>> {
   // Below the heading, there's one row for each member, in order, and no other.
   claim result.size == results.size + 1
   claim every index, row in results { shows(result[index + 1], row) }
 
-  heading: List<Text> = ["member", "kind", "state", "force kN", "margin", "against"]
-  [heading] + results.map(member_row)
+  [member_heading] + results.map(member_row)
 }
 
 fn member_row(row: MemberResult) -> List<Text> {
@@ -131,8 +142,10 @@ fn movement_table(truss: Truss, movements: [Vector]) -> Text {
   unicode.format_table(rows, [:left, :right, :right])
 }
 
-fn in_millimeters(meters: F64) -> Text {
-  text = (meters * 1000.0).to_fixed(3)
+fn in_millimeters(meters: F64) -> Text { signed_text(meters * 1000.0) }
+
+fn signed_text(number: F64) -> Text {
+  text = number.to_fixed(3)
   if text == "-0.000" { "0.000" } else { text }
 }
 
@@ -180,4 +193,84 @@ fn directions(moving: MovingJoint) -> Str {
   } else {
     "sideways and vertically"
   }
+}
+
+pub fn combined_answer(truss: Truss, solved: [Solved]) -> Text {
+  members = envelopes(solved)
+  [
+    envelope_table(members),
+    support_table(truss, solved),
+    solved.map(one => summary(truss, one)).join(""),
+    combined_conclusion(solved, members),
+  ].join("\n")
+}
+
+fn envelope_table(members: [Envelope]) -> Text {
+  unicode.format_table(envelope_rows(members), [
+    :left,
+    :left,
+    :left,
+    :right,
+    :right,
+    :left,
+    :left,
+    :right,
+    :right,
+  ])
+}
+
+fn envelope_rows(members: [Envelope]) -> List<List<Text>> {
+  [member_heading + ["under", "most pull", "most push"]] + members.map(envelope_row)
+}
+
+fn envelope_row(member: Envelope) -> List<Text> {
+  cells = member_row(member.worst)
+  if member.worst.margin is none { return cells }
+
+  // OVERLOADED stays last.
+  added: List<Text> = [member.under, force_text(member.most_pull), force_text(member.most_push)]
+  cells[..6] + added + cells[6..]
+}
+
+fn support_table(truss: Truss, solved: [Solved]) -> Text {
+  var rows: List<List<Text>> = [["support", "under", "right kN", "up kN"]]
+  for index, joint in truss.joints {
+    if joint.support == :unsupported { continue }
+    for one in solved {
+      force = one.reactions[index]
+      rows.push([joint.name, one.name, signed_text(force.x), signed_text(force.y)])
+    }
+  }
+
+  unicode.format_table(rows, [:left, :left, :right, :right])
+}
+
+fn summary(truss: Truss, solved: Solved) -> Text {
+  findings = solved.findings
+  lines = furthest_movement(truss, findings.solution.response.movements)
+    + slack_notes(truss, findings.solution)
+    + conclusion(findings.members, findings.verdict)
+  heading_for(solved.name) + lines.lines().map(line => "  {line}\n").join("")
+}
+
+fn heading_for(combination: Text) -> Text { "Under {names([combination])}:\n" }
+
+fn furthest_movement(truss: Truss, movements: [Vector]) -> Text {
+  joint = movements.find_max_by(movement => movement.length()) else panic("a truss has joints")
+  distance = in_millimeters(movements[joint].length())
+  "It moves most at {names([truss.joints[joint].name])}, by {distance} mm.\n"
+}
+
+fn combined_conclusion(solved: [Solved], members: [Envelope]) -> Text {
+  failing: List<Text> =
+    solved.filter_map(one => if one.findings.verdict is :holds { none } else { one.name })
+  if not failing.is_empty() { return "FAILS: under {names(failing)}.\n" }
+
+  worst = members.map(one => one.worst)
+  under = weakest(worst).map(((member, _)) => ", under {names([members[member].under])}") else ""
+  "HOLDS: {least_margin(worst)}{under}.\n"
+}
+
+pub fn combined_refusal(truss: Truss, refusals: [Refused]) -> Text {
+  refusals.map(one => heading_for(one.name) + refusal(truss, one.mechanism)).join("\n")
 }
