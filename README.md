@@ -48,9 +48,79 @@ Write one statement on each line, in any order. `#` starts a comment. x is to th
 | `section NAME MATERIAL SHAPE` | `rod DIAMETER`, `tube DIAMETER WALL` or `rect WIDTH DEPTH` in mm, or `custom AREA INERTIA` in mm² and mm⁴, about the weaker axis |
 | `joint NAME X Y` | A joint, in m |
 | `support JOINT KIND` | A `pin` holds it both ways, a `roller` vertically (up and down), and a `wall-roller` sideways |
-| `load JOINT FX FY` | In kN, so a weight has a negative FY. Loads on one joint add up |
+| `load JOINT FX FY [CASE]` | In kN, so a weight has a negative FY. Loads on one joint add up |
+| `weight MATERIAL DENSITY [CASE]` | In kg/m³. Each bar and tie of that material puts half its weight on each end, with gravity at 9.81 m/s². A material has one weight at most |
+| `combination NAME FACTOR CASE [FACTOR CASE]...` | The loads of these cases, each times its factor, which may be zero or negative. It names each case once |
 | `bar NAME JOINT JOINT SECTION` | A member that pushes or pulls |
 | `tie NAME JOINT JOINT SECTION` | A member that only pulls |
+
+## Cases and combinations
+A case exists once a load or a weight names it. Every case has to be used by a combination, and in a
+file with combinations, every load and weight needs a case. This is examples/all_weather_roof.truss:
+
+```
+# A timber roof under its own weight, snow, and a wind that lifts it.
+
+material pine  11 21
+material steel 210 235
+section timber pine rect 75 150
+section rod    steel rod 24
+
+joint left  0 0
+joint right 5 0
+joint ridge 2.5 1.8
+support left  pin
+support right roller
+
+bar left-rafter  left  ridge timber
+bar right-rafter ridge right timber
+bar beam         left  right rod     # as a tie, it would go slack in the gale
+
+weight pine  420  dead
+weight steel 7850 dead
+load ridge 0 -1.5 dead
+load ridge 0 -8   snow
+load ridge 0.4 2.4 wind
+
+combination winter 1.35 dead 1.5 snow
+combination gale   0.9  dead 1.5 wind
+```
+
+Each combination is solved and judged afresh, since different ties go slack under each:
+
+```
+member        kind  state    force kN  margin  against   under   most pull  most push
+left-rafter   bar   pushing    12.166    4.95  buckling  winter      2.185     12.166
+right-rafter  bar   pushing    12.166    4.95  buckling  winter      1.446     12.166
+beam          bar   pushing     1.173    1.15  buckling  gale        9.873      1.173
+
+support  under   right kN   up kN
+left     winter     0.000   7.323
+left     gale      -0.600  -1.134
+right    winter     0.000   7.323
+right    gale       0.000  -0.702
+
+Under winter:
+  It moves most at ridge, by 0.917 mm.
+  HOLDS: the least margin is 4.95, in left-rafter.
+Under gale:
+  It moves most at ridge, by 0.122 mm.
+  HOLDS: the least margin is 1.15, in beam.
+
+HOLDS: the least margin is 1.15, in beam, under gale.
+```
+
+A member's row comes from the combination that gives it the least margin, which needn't be its
+largest force: the beam pulls hardest in winter, but comes nearest to failing in the gale. The second
+table has the force that each support puts on the truss, so the walls have to hold this roof down.
+
+The truss fails if it fails under any combination. If it's a mechanism under any, it gets no forces
+at all, and each such combination gets its refusal. Otherwise, if one can't be solved accurately,
+nothing is printed, and the error names it.
+
+`--only NAME` solves just that combination, and reports on it in full, as for a file of its own:
+
+    tmp/truss --only gale examples/all_weather_roof.truss
 
 ## The results
 A margin is the force at which a member fails, divided by the force that it carries, so below 1 it's
@@ -73,7 +143,8 @@ counted even where the collapse would only slacken it further. So if a frame rel
 see that they brace it in both directions.
 
 This is for sketches. It applies no safety factors to the members, and takes bars to be perfectly
-straight, so a real strut buckles sooner. It leaves out the members' own weight.
+straight, so a real strut buckles sooner. A member only weighs anything if its material has a
+`weight`, and that acts at its ends, so it doesn't bend the member.
 
 | Exit code | Meaning |
 |-|-|
@@ -92,7 +163,8 @@ it has elsewhere. A joint that's only held by a slight kink may still go unnamed
 
 A cross-tied girder of 25,000 members usually takes about a second. Wide meshes are slower: a
 cross-tied wall of 30 by 30 panels takes 2 to 20 s, and 50 by 50 up to 4 minutes. A truss that folds
-or has play in 1,000 separate places takes up to 15 s, and in several thousand, minutes.
+or has play in 1,000 separate places takes up to 15 s, and in several thousand, minutes. Each
+combination takes about as long as a run of its own, and adds some 4 MB of memory for that girder.
 
 ## How sure it is
 **Proved,** for any truss that the file is read as, and whatever forces the solver finds:

@@ -22,6 +22,16 @@ test "$(grep -Ec ' tie +pushing ' out)" = 0
 # The bending moment at midspan is 0.001 * 5000² / 8, over a depth of 20 m.
 grep -Eq '^top2500 +bar +pushing +156\.250 ' out
 
+# Under twenty combinations, each member still has one row. The last has twice those loads.
+{
+  sed '/^load /s/$/ crowd/' girder
+  awk 'BEGIN { for (i = 1; i <= 20; i++) print "combination c" i, i / 10, "crowd" }'
+} > combined
+timeout 60 "$PROGRAM" combined > out
+test "$(grep -Ec ' (bar|tie) +(pulling|pushing|idle) ' out)" = 25001
+grep -Eq '^top2500 +bar +pushing +312\.500 .* c20 +0\.000 +312\.500$' out
+test "$(grep -Ec '^b(0|5000) +c20 +0\.000 +5\.001$' out)" = 2
+
 # With both ties gone from one panel, the girder folds there, and only its two supports stay put.
 grep -Ev '^tie (up|down)1234 ' girder > folding
 code=0

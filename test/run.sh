@@ -31,7 +31,18 @@ grep -v 'tie BF' "$examples/footbridge.truss" > in
 expect_exit 3 "$PROGRAM" in
 expect_text out 'Ties that go slack as it moves: CE.'
 
+expect_exit 0 "$PROGRAM" "$examples/all_weather_roof.truss"
+expect_text out 'HOLDS: the least margin is 1.15, in beam, under gale.'
+
+expect_exit 0 "$PROGRAM" --only winter "$examples/all_weather_roof.truss"
+expect_text out 'beam          bar   pulling     9.873   10.76  yielding'
+
+sed 's/^bar beam/tie beam/' "$examples/all_weather_roof.truss" > in
+expect_exit 3 "$PROGRAM" in
+expect_text out 'Under gale:'
+
 if [ -w /dev/full ]; then
+  expect_exit 5 sh -c '"$0" "$1" > /dev/full' "$PROGRAM" "$examples/all_weather_roof.truss"
   expect_exit 5 sh -c '"$0" "$1" > /dev/full' "$PROGRAM" "$examples/roof.truss"
 fi
 
