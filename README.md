@@ -184,6 +184,17 @@ combination takes about as long as a run of its own, and adds some 4 MB of memor
   exit code is 2 or 4. This leaves out `--help`, a mistake in the command line, and a closed pipe,
   which ends the tool with 141.
 
+With combinations, it's also proved that:
+- Each combination is checked as above, on the same joints and members, and `--only` checks the one
+  that it names. Working out a combination's loads is only tested.
+- There are only forces if every combination is solved. The truss is refused just when it's refused
+  under some combination, even if another can't be solved accurately.
+- The report begins with one row for each member, which is its own under the combination that the row
+  names. No combination gives it a lower margin, a larger pull or a larger push than the row shows,
+  and if any overloads it, the row says so.
+- The last line starts with HOLDS just when the truss holds under every combination, and otherwise
+  with FAILS. The exit code agrees, as above.
+
 The proofs stop at the rows' cells: writing out the numbers and lining up the columns are only
 tested. They don't say that the tool always reaches a verdict.
 
@@ -219,5 +230,10 @@ tested that they check what's said here.
   end of the play.
 - That the check of steadiness follows the rule above. It's compared with the model a ten-thousandth
   to either side of the limit, and with hand calculations for an arch, a mast and a 5,000 m girder.
-- Reading the file, including its units and each shape's area and inertia.
-- The rest of the printed text, such as the table of movements and the names in the last line.
+- That each combination gets the forces and verdict that its loads would in a file of their own, that
+  the supports balance those loads, and that `most pull` and `most push` are forces that do occur.
+  These are compared with separate files for 500 bridges, and for generated ones.
+- Reading the file, including its units, each shape's area and inertia, and the members' weight. So
+  it's only tested that no load is left out: generated cases are compared with sums in whole numbers.
+- The rest of the printed text, such as the table of movements, the refusals under each combination
+  and the names in the last line.

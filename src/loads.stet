@@ -1,7 +1,7 @@
 // Works out the load on each joint from the ones that the builder wrote.
 import math { exact_sum }
 import vectors { vec2 }
-import ./truss { Member, Truss, Vector }
+import ./truss { Joint, Member, Truss, Vector }
 
 // In m/s².
 const gravity = 9.81
@@ -23,6 +23,12 @@ pub data Design { truss: Truss, cases: List<List<Load>>, combinations: List<Comb
 
 // Returns the truss with this combination's loads on it.
 pub fn Design.under(self, combination: Combination) -> Truss {
+  // Only the loads change.
+  claim identical(result.members, @truss.members) and result.joints.size == @truss.joints.size
+  claim every index, joint in result.joints {
+    identical(joint, Joint { ..@truss.joints[index], load: joint.load })
+  }
+
   var loads = List<Load>()
   for share in combination.shares {
     for load in @cases[share.case] { loads.push(load.times(share.factor)) }

@@ -95,6 +95,7 @@ fn check_file(options: Options) -> u8 {
 }
 
 fn check_one(truss: Truss) -> u8 {
+  claim check_truss called
   claim before check_truss(checked) { identical(checked, truss) }
 
   // What's printed is the report on that check and nothing else, and the exit code agrees with it.
@@ -129,6 +130,26 @@ fn check_one(truss: Truss) -> u8 {
 }
 
 fn check_all(design: Design) -> u8 {
+  claim check_combinations called
+  claim before check_combinations(checked) { identical(checked, design) }
+
+  // What's printed is the report on that check and nothing else. The exit code is only 0 if the
+  // truss holds under every combination.
+  claim every check_combinations(_) returned combined {
+    if io.with_stdout failed _ {
+      result == 5
+    } else {
+      match combined {
+        :solved(solved) => io.printed() == report.combined_answer(design.truss, solved).bytes
+          and result == if every one in solved { one.findings.verdict is :holds } { 0 } else { 1 }
+        :refused(refused) =>
+          io.printed() == report.combined_refusal(design.truss, refused).bytes and result == 3
+      }
+    }
+  }
+
+  claim if not check_combinations returned _ { io.printed() == [] and result == 4 }
+
   combined = check_combinations(design) catch unsolved {
     names = unsolved.names.join(", ")
     return stop(:imprecise, "can't solve this accurately under {names}: {imprecise_reason}")

@@ -89,7 +89,7 @@ fn member_table(results: [MemberResult]) -> Text {
 
 // The proofs stop here, since format_table has no claims.
 fn line_up(rows: [List<Text>]) -> Text {
-  unicode.format_table(rows, [:left, :left, :left, :right, :right])
+  unicode.format_table(rows, [:left, :left, :left, :right, :right, :left, :left, :right, :right])
 }
 
 const member_heading: List<Text> = ["member", "kind", "state", "force kN", "margin", "against"]
@@ -196,6 +196,10 @@ fn directions(moving: MovingJoint) -> Str {
 }
 
 pub fn combined_answer(truss: Truss, solved: [Solved]) -> Text {
+  // It begins with the table of members, and ends with the verdict.
+  claim result.starts_with(envelope_table(envelopes(solved)))
+  claim result.ends_with(combined_conclusion(solved, envelopes(solved)))
+
   members = envelopes(solved)
   [
     envelope_table(members),
@@ -206,24 +210,33 @@ pub fn combined_answer(truss: Truss, solved: [Solved]) -> Text {
 }
 
 fn envelope_table(members: [Envelope]) -> Text {
-  unicode.format_table(envelope_rows(members), [
-    :left,
-    :left,
-    :left,
-    :right,
-    :right,
-    :left,
-    :left,
-    :right,
-    :right,
-  ])
+  claim result == line_up(envelope_rows(members))
+
+  line_up(envelope_rows(members))
+}
+
+// Says that the cells are those that show the member's worst result, with the combination and the
+// largest forces after the sixth, unless it has no margin.
+pub spec fn shows_envelope(cells: [Text], member: Envelope) -> Bool {
+  if member.worst.margin is none { return shows(cells, member.worst) }
+  cells.size >= 9
+    and shows(cells[..6] + cells[9..], member.worst)
+    and cells[6] == member.under
+    and cells[7] == force_text(member.most_pull)
+    and cells[8] == force_text(member.most_push)
 }
 
 fn envelope_rows(members: [Envelope]) -> List<List<Text>> {
+  // Below the heading, there's one row for each member, in order, and no other.
+  claim result.size == members.size + 1
+  claim every index, member in members { shows_envelope(result[index + 1], member) }
+
   [member_heading + ["under", "most pull", "most push"]] + members.map(envelope_row)
 }
 
 fn envelope_row(member: Envelope) -> List<Text> {
+  claim shows_envelope(result, member)
+
   cells = member_row(member.worst)
   if member.worst.margin is none { return cells }
 
@@ -262,6 +275,10 @@ fn furthest_movement(truss: Truss, movements: [Vector]) -> Text {
 }
 
 fn combined_conclusion(solved: [Solved], members: [Envelope]) -> Text {
+  claim result.starts_with(
+    if solved.all(one => one.findings.verdict is :holds) { "HOLDS: " } else { "FAILS: " }
+  )
+
   failing: List<Text> =
     solved.filter_map(one => if one.findings.verdict is :holds { none } else { one.name })
   if not failing.is_empty() { return "FAILS: under {names(failing)}.\n" }
