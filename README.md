@@ -192,7 +192,7 @@ With combinations, it's also proved that:
 - The report begins with one row for each member, which is its own under the combination that the row
   names. No combination gives it a lower margin, a larger pull or a larger push than the row shows,
   and if any overloads it, the row says so.
-- The last line starts with HOLDS just when the truss holds under every combination, and otherwise
+- Its conclusion starts with HOLDS just when the truss holds under every combination, and otherwise
   with FAILS. The exit code agrees, as above.
 
 The proofs stop at the rows' cells: writing out the numbers and lining up the columns are only

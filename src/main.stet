@@ -66,6 +66,7 @@ fn check_file(options: Options) -> u8 {
   claim before check_all(checked) {
     last parse.read_design(_) returned design
       and identical(checked, design)
+      and not design.combinations.is_empty()
       and options.only is none
   }
 
