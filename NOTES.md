@@ -1,7 +1,9 @@
 # Notes
 
 ## Open questions
-None.
+- Should `--idle-below` cover a member that's overloaded? The ticket counts every member below FORCE
+  as idle, but a thin one can yield or buckle under less, and an idle row would pass it as safe,
+  against rule 6. So for now it never counts as idle. It keeps its full row, and the truss fails.
 
 ## Rules that must always hold
 1. A truss that can move without stretching a member is refused, gets no forces, and I'm told which
@@ -18,8 +20,10 @@ None.
 10. Each combination gets the forces and verdict that its loads would get in a file of their own, and
     the supports balance those loads.
 11. The report on combinations never passes a truss that fails or folds under any of them, and shows
-    every member exactly once, with the least margin that any gives it.
+    every member exactly once, with the least margin that any gives it, unless it counts as idle.
 12. No load that I wrote is silently left out.
+13. `--idle-below` never changes a force, a movement, a refusal or a verdict. Without it, only a member
+    with no force is idle.
 
 ## Other rules
 - A frame whose play a slack tie catches is solved, and the joints that have play are named. So a
@@ -48,6 +52,13 @@ None.
 - A force below a billionth of the largest one counts as none, and its member is idle. If that would
   free a joint that's held taut by over a millionth of all the loads, the joint isn't named, and a
   truss with no other free joint can't be solved accurately.
+- With `--idle-below FORCE`, a member also counts as idle if its force is below FORCE and it isn't
+  overloaded. In the report on combinations, that has to be so under all of them. It gets a short row
+  with its largest force, and no `HOLDS` line counts it, even if its margin is the least. Within
+  rounding of FORCE, either will do. The other rules here mean by idle that it has no force at all.
+- With `--idle-below`, a `HOLDS` line with no margin to give reads `every member is idle`, even if
+  there's no load at all.
+- FORCE can't be above 1e15, like any number in the file. It isn't a size, so it may be below 1e-9.
 - Loads on one joint that cancel but for rounding count as no load, whichever cases they come from.
   A member's weight is only taken as exact to a billionth, since its length is rounded too.
 - A case counts as used even if its only factor is zero. A weight for a material that no member is
