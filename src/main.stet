@@ -1,4 +1,4 @@
-// truss [--only NAME] [FILE]
+// truss [--only NAME] [--idle-below FORCE] [FILE]
 //
 // Reads a truss from the named file or standard input, and prints what the check found.
 import cli
@@ -15,9 +15,14 @@ import ./truss { Truss }
 data Options {
   file: cli.FileOrDash?,  // the truss, or standard input if there's none
   only: Text?,            // solve just this combination, and report on it in full
+  idle_below: Force?,     // show a member as idle if it carries under FORCE kN and isn't overloaded
 }
 
-Options is cli.Cli { file as "FILE", only as "--only NAME" }
+Options is cli.Cli {
+  file as "FILE", only as "--only NAME", idle_below as "--idle-below FORCE"
+}
+
+type Force = F64 where 0.0 < it <= parse.largest_number, "has to be above zero, and at most 1e15"
 
 table Exit    | code: u8 {
   holds       | 0
@@ -54,7 +59,7 @@ fn main() -> u8 {
 
 fn check_file(options: Options) -> u8 {
   // The truss that's checked is the one that was read, under the combination that was asked for.
-  claim before check_one(checked) {
+  claim before check_one(checked, _) {
     last parse.read_design(_) returned design and match options.only {
       none => design.combinations.is_empty() and identical(checked, design.truss)
       some(name) => any combination in design.combinations {
@@ -73,7 +78,7 @@ fn check_file(options: Options) -> u8 {
   // The output and the exit code are those of the check. With no check, nothing is printed.
   claim never uses Stdout except [check_one, check_all]
   claim check_one.calls.size + check_all.calls.size <= 1
-  claim every check_one(_) returned code { result == code }
+  claim every check_one(_, _) returned code { result == code }
   claim every check_all(_) returned code { result == code }
   claim if check_one never called and check_all never called { result == 2 }
 
@@ -89,13 +94,14 @@ fn check_file(options: Options) -> u8 {
   if options.only is some(name) {
     combination = design.combinations.first_where(combination => combination.name == name)
       else return stop(:bad_input, "there's no combination named `{name}`")
-    return check_one(design.under(combination))
+    return check_one(design.under(combination), options.idle_below)
   }
 
-  if design.combinations.is_empty() { check_one(design.truss) } else { check_all(design) }
+  if design.combinations.is_empty() { return check_one(design.truss, options.idle_below) }
+  check_all(design)
 }
 
-fn check_one(truss: Truss) -> u8 {
+fn check_one(truss: Truss, idle_below: F64?) -> u8 {
   claim check_truss called
   claim before check_truss(checked) { identical(checked, truss) }
 
@@ -106,7 +112,7 @@ fn check_one(truss: Truss) -> u8 {
     } else {
       result == exit_code_for(checked)
         and io.printed() == match checked {
-          :solved(findings) => report.answer(truss, findings).bytes
+          :solved(findings) => report.answer(truss, findings, idle_below).bytes
           :refused(mechanism) => report.refusal(truss, mechanism).bytes
         }
     }
@@ -121,7 +127,7 @@ fn check_one(truss: Truss) -> u8 {
 
   (text, exit) = match checked {
     :solved(findings) => (
-      report.answer(truss, findings),
+      report.answer(truss, findings, idle_below),
       if findings.verdict is :holds { Exit.holds } else { Exit.unsafe },
     )
     :refused(mechanism) => (report.refusal(truss, mechanism), Exit.mechanism)

@@ -895,3 +895,238 @@ test "a combination's notes are indented, and its name can't upset the terminal"
     expect run.stdout.last_bytes(ending.size) == ending and not run.stdout.contains("\u{1b}")
   })
 }
+
+const hanger_roof = """
+  material pine 11 21
+  material steel 210 235
+  section timber pine rect 75 150
+  section rod steel rod 12
+  joint A 0 0
+  joint B 3 0
+  joint C 6 0
+  joint D 3 2
+  support A pin
+  support C roller
+  bar AD A D timber
+  bar DC D C timber
+  bar AB A B timber
+  bar BC B C timber
+  tie BD B D rod
+
+  """
+
+const own_weight = "weight pine 420\nweight steel 7850\n"
+
+test "--idle-below gives a short row to a tie that pulls a little, and it isn't slack"
+    with scenarios {
+  stdout = """
+    member  kind  state    force kN  margin  against
+    AD      bar   pushing    10.507    4.19  buckling
+    DC      bar   pushing    11.709    3.76  buckling
+    AB      bar   pulling     9.743   24.24  yielding
+    BC      bar   pulling     9.743   24.24  yielding
+    BD      tie   idle        0.148
+
+    joint  right mm   up mm
+    A         0.000   0.000
+    B         0.236  -0.950
+    C         0.472   0.000
+    D         0.257  -0.938
+
+    HOLDS: the least margin is 3.76, in DC.
+
+    """
+  with_tool(() => {
+    scenarios.write_file("roof.truss", hanger_roof + own_weight + "load D 1 -12")
+    expect run_command("--idle-below 0.5 roof.truss") == CommandResult { stdout }
+  })
+}
+
+// The stay buckles under 0.084 kN.
+const stayed_post = """
+  material steel 210 235
+  section post steel tube 60 4
+  section stay steel rod 12
+  joint A 0 0
+  joint B 0 3
+  joint C 4 0
+  support A pin
+  support C pin
+  bar post A B post
+  bar stay B C stay
+
+  """
+
+test "the least margin leaves out a member that counts as idle" with scenarios {
+  input = stayed_post + "load B 0.02 -4"
+  stdout = """
+    member  kind  state    force kN  margin  against
+    post    bar   pushing     3.985   16.02  buckling
+    stay    bar   idle        0.025
+
+    joint  right mm   up mm
+    A         0.000   0.000
+    B        -0.054  -0.081
+    C         0.000   0.000
+
+    HOLDS: the least margin is 16.02, in post.
+
+    """
+  with_tool(() => {
+    expect run_command("--idle-below 0.1", input: input) == CommandResult { stdout }
+    expect run_command("", input: input).stdout.ends_with(", in stay.\n")
+  })
+}
+
+test "--idle-below leaves an overload and a refusal as they are" with scenarios {
+  overloaded = """
+    member  kind  state    force kN  margin  against
+    AD      bar   pushing    38.751    1.13  buckling
+    DC      bar   pushing    48.366    0.91  buckling  OVERLOADED
+    AB      bar   pulling    40.243    5.87  yielding
+    BC      bar   pulling    40.243    5.87  yielding
+    BD      tie   idle        0.148
+
+    joint  right mm   up mm
+    A         0.000   0.000
+    B         0.976  -3.764
+    C         1.951   0.000
+    D         1.144  -3.751
+
+    FAILS: overloaded members: DC.
+
+    """
+  refused = """
+    REFUSED: this is a mechanism. It can move without stretching a member.
+
+    joint  free to move
+    B      vertically
+    C      sideways
+    D      sideways and vertically
+
+    """
+  folding = hanger_roof.replace("bar BC", "# bar BC") + own_weight + "load D 1 -12"
+  with_tool(() => {
+    expect run_command("--idle-below 0.5", input: hanger_roof + own_weight + "load D 8 -48")
+      == CommandResult { exit_code: 1, stdout: overloaded }
+    expect run_command("--idle-below 0.5", input: folding)
+      == CommandResult { exit_code: 3, stdout: refused }
+  })
+}
+
+test "an overloaded member never counts as idle" with scenarios {
+  input = stayed_post + "load B 0.072 -4"
+  with_tool(() => {
+    run = run_command("--idle-below 0.1", input: input)
+    expect run == run_command("", input: input) and run.exit_code == 1
+    expect run.stdout.contains("\nstay    bar   pushing     0.090    0.93  buckling  OVERLOADED\n")
+  })
+}
+
+test "every member can count as idle" with scenarios {
+  stdout = """
+    member  kind  state  force kN  margin  against
+    AD      bar   idle     10.507
+    DC      bar   idle     11.709
+    AB      bar   idle      9.743
+    BC      bar   idle      9.743
+    BD      tie   idle      0.148
+
+    joint  right mm   up mm
+    A         0.000   0.000
+    B         0.236  -0.950
+    C         0.472   0.000
+    D         0.257  -0.938
+
+    HOLDS: every member is idle.
+
+    """
+  with_tool(() => {
+    expect run_command("--idle-below 20", input: hanger_roof + own_weight + "load D 1 -12")
+      == CommandResult { stdout }
+
+    unloaded = run_command("--idle-below 20", input: gable + "load C 0 12")
+    expect unloaded.stdout.ends_with("\nHOLDS: every member is idle.\n")
+  })
+}
+
+test "--idle-below doesn't pass a frame that isn't steady or moves too far" with scenarios {
+  (load, ending) = each(("-5", unsteady), ("6", "Members that turn: AC, CB.\n"))
+  with_tool(() => {
+    run = run_command("--idle-below 1000", input: arch + "load C 0 {load}")
+    expect run.exit_code == 1 and run.stdout.count(" idle ") == 2 and run.stdout.ends_with(ending)
+  })
+}
+
+const gale_and_winter = """
+  weight pine 420 dead
+  weight steel 7850 dead
+  load D 0 -12 snow
+  load D 0.3 0.2 wind
+  combination gale 1 dead 1.5 wind
+  combination winter 1.35 dead 1.5 snow 0.9 wind
+
+  """
+
+test "with --only, just that combination's forces say what's idle" with scenarios {
+  stdout = """
+    member  kind  state    force kN  margin  against
+    AD      bar   idle        0.249
+    DC      bar   pushing     0.292  150.98  buckling
+    AB      bar   idle        0.243
+    BC      bar   idle        0.243
+    BD      tie   idle        0.148
+
+    joint  right mm   up mm
+    A         0.000   0.000
+    B         0.006  -0.022
+    C         0.012   0.000
+    D         0.015  -0.010
+
+    HOLDS: the least margin is 150.98, in DC.
+
+    """
+  with_tool(() => {
+    expect run_command("--only gale --idle-below 0.27", input: hanger_roof + gale_and_winter)
+      == CommandResult { stdout }
+  })
+}
+
+test "FORCE may be written in any way that the file's numbers are" with scenarios {
+  (force, idle) = each(("9", 1), ("+9.", 1), (".9E1", 1), ("009", 1), ("1e-12", 0), ("1e15", 3))
+  with_tool(() => {
+    run = run_command("--idle-below {force} gable")
+    expect run.exit_code == 0 and run.stdout.count(" idle ") == idle
+  })
+}
+
+test "any other FORCE exits with 2, and the error names the option" with scenarios {
+  force = each(
+    " 0",
+    " -0",
+    " -1",
+    " 1e-999",
+    " 1.1e15",
+    " 1e999",
+    " inf",
+    " -inf",
+    " nan",
+    " 1kN",
+    " 1,5",
+    " 1_000",
+    " 0x10",
+    " .",
+    "=",
+    "",
+  )
+  with_tool(() => {
+    run = run_command("gable --idle-below{force}")
+    expect run.exit_code == 2 and run.stdout == "" and run.stderr.contains("--idle-below")
+  })
+}
+
+test "the help describes --idle-below" with scenarios {
+  with_tool(() => {
+    expect run_command("--help").stdout.contains("--idle-below FORCE  show a member as idle if ")
+  })
+}

@@ -9,7 +9,7 @@ pub data Mistake { line: Int?, message: Text }
 
 // These are far outside anything that's built. They keep the solver's products within a float's
 // range.
-const largest_number = 1e15
+pub const largest_number = 1e15
 const smallest_size = 1e-9
 
 const millimeter = 1e-3

@@ -3,6 +3,7 @@ import printf
 import unicode
 import ./check { Findings }
 import ./combined { Envelope, Refused, Solved, envelopes }
+import ./idle { shown_members }
 import ./results { MemberResult, Verdict }
 import ./solve { Mechanism, MovingJoint, Solution }
 import ./truss { Truss, Vector }
@@ -24,15 +25,18 @@ pub spec fn shows(cells: [Text], row: MemberResult) -> Bool {
     }
 }
 
-pub fn answer(truss: Truss, findings: Findings) -> Text {
+pub fn answer(truss: Truss, findings: Findings, idle_below: F64?) -> Text {
   // It begins with the table of members, and ends with the verdict.
-  claim result.starts_with(member_table(findings.members))
-  claim result.ends_with(conclusion(findings.members, findings.verdict))
+  claim result.starts_with(member_table(shown_members(findings.members, idle_below)))
+  claim result.ends_with(
+    conclusion(shown_members(findings.members, idle_below), findings.verdict, idle_below)
+  )
 
+  members = shown_members(findings.members, idle_below)
   [
-    member_table(findings.members),
+    member_table(members),
     movement_table(truss, findings.solution.response.movements),
-    slack_notes(truss, findings.solution) + conclusion(findings.members, findings.verdict),
+    slack_notes(truss, findings.solution) + conclusion(members, findings.verdict, idle_below),
   ].join("\n")
 }
 
@@ -50,11 +54,11 @@ fn slack_notes(truss: Truss, solution: Solution) -> Text {
   notes
 }
 
-fn conclusion(results: [MemberResult], verdict: Verdict) -> Text {
+fn conclusion(results: [MemberResult], verdict: Verdict, idle_below: F64?) -> Text {
   claim result.starts_with(if verdict is :holds { "HOLDS: " } else { "FAILS: " })
 
   match verdict {
-    :holds => "HOLDS: {least_margin(results)}.\n"
+    :holds => "HOLDS: {least_margin(results, idle_below)}.\n"
     :unsteady =>
       "FAILS: the frame as a whole may snap through or buckle, so these figures can't be trusted.\n"
     :overloaded(members) => "FAILS: overloaded members: {names(members)}.\n"
@@ -64,8 +68,11 @@ fn conclusion(results: [MemberResult], verdict: Verdict) -> Text {
   }
 }
 
-fn least_margin(results: [MemberResult]) -> Text {
-  (member, factor) = weakest(results) else return "no member carries a force"
+fn least_margin(results: [MemberResult], idle_below: F64?) -> Text {
+  (member, factor) = weakest(results) else {
+    return if idle_below is none { "no member carries a force" } else { "every member is idle" }
+  }
+
   "the least margin is {factor_text(factor)}, in {names([results[member].member.name])}"
 }
 
@@ -262,7 +269,7 @@ fn summary(truss: Truss, solved: Solved) -> Text {
   findings = solved.findings
   lines = furthest_movement(truss, findings.solution.response.movements)
     + slack_notes(truss, findings.solution)
-    + conclusion(findings.members, findings.verdict)
+    + conclusion(findings.members, findings.verdict, none)
   heading_for(solved.name) + lines.lines().map(line => "  {line}\n").join("")
 }
 
@@ -285,7 +292,7 @@ fn combined_conclusion(solved: [Solved], members: [Envelope]) -> Text {
 
   worst = members.map(one => one.worst)
   under = weakest(worst).map(((member, _)) => ", under {names([members[member].under])}") else ""
-  "HOLDS: {least_margin(worst)}{under}.\n"
+  "HOLDS: {least_margin(worst, none)}{under}.\n"
 }
 
 pub fn combined_refusal(truss: Truss, refusals: [Refused]) -> Text {
