@@ -68,7 +68,7 @@ fn check_file(options: Options) -> u8 {
     }
   }
 
-  claim before check_all(checked) {
+  claim before check_all(checked, _) {
     last parse.read_design(_) returned design
       and identical(checked, design)
       and not design.combinations.is_empty()
@@ -79,7 +79,7 @@ fn check_file(options: Options) -> u8 {
   claim never uses Stdout except [check_one, check_all]
   claim check_one.calls.size + check_all.calls.size <= 1
   claim every check_one(_, _) returned code { result == code }
-  claim every check_all(_) returned code { result == code }
+  claim every check_all(_, _) returned code { result == code }
   claim if check_one never called and check_all never called { result == 2 }
 
   input = io.reader_or_stdin(options.file?.path()).read_all() catch e {
@@ -98,7 +98,7 @@ fn check_file(options: Options) -> u8 {
   }
 
   if design.combinations.is_empty() { return check_one(design.truss, options.idle_below) }
-  check_all(design)
+  check_all(design, options.idle_below)
 }
 
 fn check_one(truss: Truss, idle_below: F64?) -> u8 {
@@ -136,7 +136,7 @@ fn check_one(truss: Truss, idle_below: F64?) -> u8 {
   finish(text, exit)
 }
 
-fn check_all(design: Design) -> u8 {
+fn check_all(design: Design, idle_below: F64?) -> u8 {
   claim check_combinations called
   claim before check_combinations(checked) { identical(checked, design) }
 
@@ -147,7 +147,8 @@ fn check_all(design: Design) -> u8 {
       result == 5
     } else {
       match combined {
-        :solved(solved) => io.printed() == report.combined_answer(design.truss, solved).bytes
+        :solved(solved) => io.printed()
+            == report.combined_answer(design.truss, solved, idle_below).bytes
           and result == if every one in solved { one.findings.verdict is :holds } { 0 } else { 1 }
         :refused(refused) =>
           io.printed() == report.combined_refusal(design.truss, refused).bytes and result == 3
@@ -164,7 +165,7 @@ fn check_all(design: Design) -> u8 {
 
   (text, exit) = match combined {
     :solved(solved) => (
-      report.combined_answer(design.truss, solved),
+      report.combined_answer(design.truss, solved, idle_below),
       if solved.all(one => one.findings.verdict is :holds) { Exit.holds } else { Exit.unsafe },
     )
     :refused(refused) => (report.combined_refusal(design.truss, refused), Exit.mechanism)

@@ -1130,3 +1130,134 @@ test "the help describes --idle-below" with scenarios {
     expect run_command("--help").stdout.contains("--idle-below FORCE  show a member as idle if ")
   })
 }
+
+test "a member is idle if it's below FORCE under every combination, and others count in full"
+    with scenarios {
+  stdout = """
+    member  kind  state    force kN  margin  against   under   most pull  most push
+    AD      bar   pushing    16.294    2.70  buckling  winter      0.249     16.294
+    DC      bar   pushing    16.619    2.64  buckling  winter      0.000     16.619
+    AB      bar   pulling    13.828   17.08  yielding  winter     13.828      0.000
+    BC      bar   pulling    13.828   17.08  yielding  winter     13.828      0.000
+    BD      tie   idle        0.199
+
+    support  under   right kN  up kN
+    A        gale      -0.450  0.015
+    A        winter    -0.270  9.245
+    C        gale       0.000  0.315
+    C        winter     0.000  9.425
+
+    Under gale:
+      It moves most at B, by 0.023 mm.
+      HOLDS: the least margin is 150.98, in DC.
+    Under winter:
+      It moves most at B, by 1.424 mm.
+      HOLDS: the least margin is 2.64, in DC.
+
+    HOLDS: the least margin is 2.64, in DC, under winter.
+
+    """
+  with_tool(() => {
+    expect run_command("--idle-below 0.5", input: hanger_roof + gale_and_winter)
+      == CommandResult { stdout }
+  })
+}
+
+// The stay pushes with 0.025 kN under `west`, which gives it its least margin, and pulls with twice
+// that under `east`.
+const stayed_post_in_wind = stayed_post + """
+  load B 0 -4 dead
+  load B 0.02 0 wind
+  combination west 1 dead 1 wind
+  combination east 1 dead -2 wind
+
+  """
+
+test "an idle member shows its largest force, and every HOLDS line leaves it out" with scenarios {
+  with_tool(() => {
+    run = run_command("--idle-below 0.1", input: stayed_post_in_wind)
+    expect run.exit_code == 0 and run.stdout.contains("\nstay    bar   idle        0.050\n")
+    expect run.stdout.count(", in post") == 3 and run.stdout.count("stay") == 1
+
+    all = run_command("--idle-below 5", input: stayed_post_in_wind)
+    expect all.exit_code == 0 and all.stdout.count("HOLDS: every member is idle.\n") == 3
+  })
+}
+
+test "a member that one combination overloads counts in full under them all" with scenarios {
+  input = stayed_post_in_wind + "combination storm 1 dead 3.6 wind"
+  with_tool(() => {
+    run = run_command("--idle-below 0.1", input: input)
+    expect run == run_command("", input: input) and run.exit_code == 1
+    expect run.stdout.contains("  OVERLOADED\n") and run.stdout.contains(" is 3.37, in stay.\n")
+  })
+}
+
+// A hanger carries these forces under three combinations. A slender one buckles at 9.87 kN.
+data VariedHanger { is_slender: Bool, pulls: [Pull; 3] }
+type Pull = Int where -14 <= it <= 14
+type VariedHangers = List<VariedHanger> where 1 <= it.size <= 4
+type WholeForce = Int where 0 <= it <= 14
+
+// A slow model, in whole numbers. The margin is in hundredths.
+fn VariedHanger.margin(self, under: Int) -> Int? {
+  pull = @pulls[under]
+  if pull == 0 { return none }
+  if pull > 0 { 12500 / pull } else if @is_slender { 986 / -pull } else { 9869 / -pull }
+}
+
+fn VariedHanger.largest(self) -> Int { @pulls.map(pull => pull.abs()).max() else 0 }
+
+fn VariedHanger.is_idle(self, up_to: Int) -> Bool {
+  @largest() <= up_to and not (@is_slender and @pulls.any(pull => pull <= -10))
+}
+
+fn expected_holds(hangers: [VariedHanger], up_to: Int, combinations: [Int]) -> Text {
+  margins = hangers
+    .filter(hanger => not hanger.is_idle(up_to))
+    .flat_map(hanger => combinations.filter_map(under => hanger.margin(under)))
+  least = margins.min() else return "HOLDS: every member is idle."
+  "HOLDS: the least margin is {least / 100}.{(least % 100).zero_pad(2)}, in "
+}
+
+fn squeezed_lines(text: Str) -> List<Text> {
+  text.lines().map(line => line.words().list().join(" "))
+}
+
+test "--idle-below changes just the idle members' rows and the HOLDS lines" (
+  hangers: VariedHangers,
+  up_to: WholeForce,
+) with scenarios {
+  var input = "material steel 200 250\nsection s steel custom 500 200000\n"
+    + "section slender steel custom 500 20000\n"
+  for under in 0..3 { input += "combination c{under} 1 case{under}\n" }
+  for at, hanger in hangers {
+    input += "joint top{at} {at} 2\nsupport top{at} pin\njoint end{at} {at} 0\n"
+      + "support end{at} wall-roller\n"
+      + "bar m{at} top{at} end{at} {if hanger.is_slender { "slender" } else { "s" }}\n"
+    for under, pull in hanger.pulls { input += "load end{at} 0 {-pull} case{under}\n" }
+  }
+
+  with_tool(() => {
+    plain = run_command("", input: input)
+    run = run_command("--idle-below {up_to}.5", input: input)
+    expect run.exit_code == plain.exit_code and run.exit_code <= 1 and run.stderr == ""
+
+    lines = squeezed_lines(run.stdout)
+    plain_lines = squeezed_lines(plain.stdout)
+    expect lines.size == plain_lines.size
+
+    var combinations = List<Int>()
+    for at, line in plain_lines {
+      if line.starts_with("Under c") { combinations = [Int(line[7] - '0')] }
+      if line == "" { combinations = [0, 1, 2] }
+      if hangers.get(at - 1) is some(hanger) and hanger.is_idle(up_to) {
+        expect lines[at] == "m{at - 1} bar idle {hanger.largest()}.000"
+      } else if line.starts_with("HOLDS: ") {
+        expect lines[at].starts_with(expected_holds(hangers, up_to, combinations))
+      } else {
+        expect lines[at] == line
+      }
+    }
+  })
+}

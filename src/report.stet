@@ -2,8 +2,8 @@
 import printf
 import unicode
 import ./check { Findings }
-import ./combined { Envelope, Refused, Solved, envelopes }
-import ./idle { shown_members }
+import ./combined { Envelope, Refused, Solved }
+import ./idle { counted_members, shown_envelopes, shown_members }
 import ./results { MemberResult, Verdict }
 import ./solve { Mechanism, MovingJoint, Solution }
 import ./truss { Truss, Vector }
@@ -202,17 +202,19 @@ fn directions(moving: MovingJoint) -> Str {
   }
 }
 
-pub fn combined_answer(truss: Truss, solved: [Solved]) -> Text {
+pub fn combined_answer(truss: Truss, solved: [Solved], idle_below: F64?) -> Text {
   // It begins with the table of members, and ends with the verdict.
-  claim result.starts_with(envelope_table(envelopes(solved)))
-  claim result.ends_with(combined_conclusion(solved, envelopes(solved)))
+  claim result.starts_with(envelope_table(shown_envelopes(solved, idle_below)))
+  claim result.ends_with(
+    combined_conclusion(solved, shown_envelopes(solved, idle_below), idle_below)
+  )
 
-  members = envelopes(solved)
+  members = shown_envelopes(solved, idle_below)
   [
     envelope_table(members),
     support_table(truss, solved),
-    solved.map(one => summary(truss, one)).join(""),
-    combined_conclusion(solved, members),
+    solved.map(one => summary(truss, one, members, idle_below)).join(""),
+    combined_conclusion(solved, members, idle_below),
   ].join("\n")
 }
 
@@ -265,11 +267,11 @@ fn support_table(truss: Truss, solved: [Solved]) -> Text {
   unicode.format_table(rows, [:left, :left, :right, :right])
 }
 
-fn summary(truss: Truss, solved: Solved) -> Text {
+fn summary(truss: Truss, solved: Solved, members: [Envelope], idle_below: F64?) -> Text {
   findings = solved.findings
   lines = furthest_movement(truss, findings.solution.response.movements)
     + slack_notes(truss, findings.solution)
-    + conclusion(findings.members, findings.verdict, none)
+    + conclusion(counted_members(findings.members, members), findings.verdict, idle_below)
   heading_for(solved.name) + lines.lines().map(line => "  {line}\n").join("")
 }
 
@@ -281,7 +283,7 @@ fn furthest_movement(truss: Truss, movements: [Vector]) -> Text {
   "It moves most at {names([truss.joints[joint].name])}, by {distance} mm.\n"
 }
 
-fn combined_conclusion(solved: [Solved], members: [Envelope]) -> Text {
+fn combined_conclusion(solved: [Solved], members: [Envelope], idle_below: F64?) -> Text {
   claim result.starts_with(
     if solved.all(one => one.findings.verdict is :holds) { "HOLDS: " } else { "FAILS: " }
   )
@@ -292,7 +294,7 @@ fn combined_conclusion(solved: [Solved], members: [Envelope]) -> Text {
 
   worst = members.map(one => one.worst)
   under = weakest(worst).map(((member, _)) => ", under {names([members[member].under])}") else ""
-  "HOLDS: {least_margin(worst, none)}{under}.\n"
+  "HOLDS: {least_margin(worst, idle_below)}{under}.\n"
 }
 
 pub fn combined_refusal(truss: Truss, refusals: [Refused]) -> Text {
