@@ -138,6 +138,8 @@ pub fn envelopes(solved: [Solved]) -> List<Envelope> {
     }
   }
 
+  claim every found in result { found.most_pull >= 0.0 and found.most_push >= 0.0 }
+
   // An overload under one combination is never hidden by another.
   claim every member, found in result {
     found.worst.is_overloaded() or every one in solved {

@@ -75,6 +75,10 @@ fn check_file(options: Options) -> u8 {
       and options.only is none
   }
 
+  // Members only count as idle below the force that was given.
+  claim before check_one(_, idle_below) { identical(idle_below, options.idle_below) }
+  claim before check_all(_, idle_below) { identical(idle_below, options.idle_below) }
+
   // The output and the exit code are those of the check. With no check, nothing is printed.
   claim never uses Stdout except [check_one, check_all]
   claim check_one.calls.size + check_all.calls.size <= 1
