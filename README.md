@@ -122,6 +122,34 @@ nothing is printed, and the error names it.
 
     tmp/truss --only gale examples/all_weather_roof.truss
 
+## Members with next to no force
+Once members have weight, hardly any carries no force at all. `--idle-below FORCE` counts a member as
+idle if it pulls or pushes with less than FORCE, in kN. That's a number above zero, written as in the
+file.
+
+    tmp/truss --only gale --idle-below 1.2 examples/all_weather_roof.truss
+
+```
+member        kind  state    force kN  margin  against
+left-rafter   bar   pulling     2.185  108.12  yielding
+right-rafter  bar   pulling     1.446  163.41  yielding
+beam          bar   idle        1.173
+...
+HOLDS: the least margin is 108.12, in left-rafter.
+```
+
+Such a member keeps its force, but shows no margin. A `HOLDS` line gives the least margin among the
+others, or reads `HOLDS: every member is idle.` if none of them carries a force. So choose FORCE with
+care: this thin beam's margin is only 1.15. **An overloaded member never counts as idle,** however
+small its force. It keeps its full row, and the truss still fails.
+
+In the report on combinations, a member only counts as idle if it does under every combination. Its
+row then shows its largest force in any of them, and every `HOLDS` line leaves it out. With `--only`,
+just that combination's forces count.
+
+The truss is solved and judged just as it is without the option. So a tie that pulls a little still
+holds its joint, isn't listed as slack, and steadies the frame with all of its stiffness.
+
 ## The results
 A margin is the force at which a member fails, divided by the force that it carries, so below 1 it's
 overloaded. A pushing bar fails at its yield force or its Euler load, whichever is lower.
@@ -138,9 +166,9 @@ L is the member's drawn length, and its force is negative if it pushes. `stretch
 move apart along it, and `shift` is how far one end moves across it, relative to the other. A frame
 that isn't steady keeps its figures, but fails.
 
-An idle tie resists one way only, so it counts with half its E*A. That's the rule's limit: the tie is
-counted even where the collapse would only slacken it further. So if a frame relies on idle ties,
-see that they brace it in both directions.
+A tie with no force resists one way only, so it counts with half its E*A. That's the rule's limit: the
+tie is counted even where the collapse would only slacken it further. So if a frame relies on such
+ties, see that they brace it in both directions.
 
 This is for sketches. It applies no safety factors to the members, and takes bars to be perfectly
 straight, so a real strut buckles sooner. A member only weighs anything if its material has a
@@ -195,6 +223,13 @@ With combinations, it's also proved that:
 - Its conclusion starts with HOLDS just when the truss holds under every combination, and otherwise
   with FAILS. The exit code agrees, as above.
 
+What's said above of states and margins is what the check finds. With `--idle-below`, it's proved that:
+- A member is shown as idle, with no margin, if its force is below FORCE and it isn't overloaded, under
+  every combination that's reported on. Every other row is as it was found, as they all are without
+  the option. So no overload is hidden.
+- An idle member keeps its own force. With combinations, none gives it a larger one than it shows.
+- The check never sees FORCE, so it can't change the verdict, the exit code or a refusal.
+
 The proofs stop at the rows' cells: writing out the numbers and lining up the columns are only
 tested. They don't say that the tool always reaches a verdict.
 
@@ -233,6 +268,9 @@ tested that they check what's said here.
 - That each combination gets the forces and verdict that its loads would in a file of their own, that
   the supports balance those loads, and that `most pull` and `most push` are forces that do occur.
   These are compared with separate files for 500 bridges, and for generated ones.
+- That with `--idle-below`, each `HOLDS` line gives the least margin among the members that count, an
+  idle member's largest force is one that does occur, and the rest of the report stays the same. These
+  are compared with a model and a run without the option, for generated hangers under combinations.
 - Reading the file, including its units, each shape's area and inertia, and the members' weight. So
   it's only tested that no load is left out: generated cases are compared with sums in whole numbers.
 - The rest of the printed text, such as the table of movements, the refusals under each combination

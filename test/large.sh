@@ -32,6 +32,12 @@ test "$(grep -Ec ' (bar|tie) +(pulling|pushing|idle) ' out)" = 25001
 grep -Eq '^top2500 +bar +pushing +312\.500 .* c20 +0\.000 +312\.500$' out
 test "$(grep -Ec '^b(0|5000) +c20 +0\.000 +5\.001$' out)" = 2
 
+# The chord's first bar stays below 1 kN under them all, and the one at midspan counts in full.
+timeout 60 "$PROGRAM" --idle-below 1 combined > out
+test "$(grep -Ec ' (bar|tie) +(pulling|pushing|idle) ' out)" = 25001
+grep -Eq '^top0 +bar +idle +0\.250$' out
+grep -Eq '^top2500 +bar +pushing +312\.500 .* c20 +0\.000 +312\.500$' out
+
 # With both ties gone from one panel, the girder folds there, and only its two supports stay put.
 grep -Ev '^tie (up|down)1234 ' girder > folding
 code=0
