@@ -195,61 +195,64 @@ or has play in 1,000 separate places takes up to 15 s, and in several thousand, 
 combination takes about as long as a run of its own, and adds some 4 MB of memory for that girder.
 
 ## How sure it is
-**Proved,** for any truss that the file is read as, and whatever forces the solver finds:
-- Every member appears exactly once, in order, with its own force. It's marked as pulling, pushing
-  or idle by that force's sign.
-- Each margin is the member's yield force, or its Euler load if it's pushing and that's lower,
-  divided by its force. Only an idle member has no margin.
-- A truss holds just when every margin is a number of 1 or more, no member turns by more than 0.05
-  radians in the movements shown, and it passes the check of steadiness under the forces shown. So it
-  never holds while a member's force is past yielding or buckling by more than a trillionth. It's
-  failed as unsteady just when that check is all that it fails. The check itself is only tested.
-- The report begins with a table that has one row for each member, with its own name, kind, state,
-  force and margin. Its conclusion starts with HOLDS or FAILS, as the verdict says. A refusal's table
-  has one row for each joint that was found to move.
-- Once a truss is checked, the report on it is all that's printed, and the exit code is 0, 1 or 3 as
-  the verdict says, or 5 if a write fails. With no verdict, nothing goes to standard output, and the
-  exit code is 2 or 4. This leaves out `--help`, a mistake in the command line, and a closed pipe,
-  which ends the tool with 141.
+The proofs start from the truss as it was read and the forces that the solver found, and stop at what
+goes in each cell of a table. Reading the input, writing out the numbers and lining up the columns are
+only tested. The forces are checked on every run, as below. It isn't proved that the tool always
+reaches a verdict, or that it never crashes.
 
-With combinations, it's also proved that:
-- Each combination is checked as above, on the same joints and members, and `--only` checks the one
-  that it names. Working out a combination's loads is only tested.
-- There are only forces if every combination is solved. The truss is refused just when it's refused
-  under some combination, even if another can't be solved accurately.
-- The report begins with one row for each member, which is its own under the combination that the row
-  names. No combination gives it a lower margin, a larger pull or a larger push than the row shows,
-  and if any overloads it, the row says so.
-- Its conclusion starts with HOLDS just when the truss holds under every combination, and otherwise
-  with FAILS. The exit code agrees, as above.
+**Proved,** for one set of loads:
+- The report begins with one row for each member, in order, with its own name, kind, force and margin.
+  It's marked as pulling, pushing or idle by that force's sign.
+- A margin is the member's yield force divided by its force. If it's pushing and its Euler load is
+  lower, that's used instead. Only an idle member has no margin.
+- A truss holds just when every margin is 1 or more, no member turns by more than 0.05 radians in the
+  movements shown, and it passes the check of steadiness. If it fails only that check, it's failed as
+  unsteady. The check itself is only tested.
+- So a truss never holds while a force that was found is past yielding or buckling by more than a
+  trillionth. A force below a billionth of the largest is taken as none, so it isn't judged.
+- The last line starts with HOLDS or FAILS, as the verdict says. The rest of that line, including the
+  least margin, is only tested.
+- A refusal has one row for each joint that was found to move. That none was missed is only tested.
+- The report is all that goes to standard output. The exit code is 0, 1 or 3 as the verdict says, or 5
+  if a write fails. With no verdict there's no report, and the code is 2 or 4. This leaves out
+  `--help`, a mistake in the command line, and a closed pipe, which ends the tool with 141.
 
-What's said above of states and margins is what the check finds. With `--idle-below`, it's proved that:
-- A member is shown as idle, with no margin, if its force is below FORCE and it isn't overloaded, under
-  every combination that's reported on. Every other row is as it was found, as they all are without
-  the option. So no overload is hidden.
-- An idle member keeps its own force. With combinations, none gives it a larger one than it shows.
-- The check never sees FORCE, so it can't change the verdict, the exit code or a refusal.
+**Proved,** for combinations:
+- Each is checked as above, on the same joints and members, and `--only` checks the one that it names.
+  Working out a combination's loads is only tested.
+- Forces are only shown if every combination is solved. The truss is refused just when some
+  combination is, even if another can't be solved accurately.
+- The report begins with one row for each member, with its result under the combination that the row
+  names. No combination gives it a lower margin, a larger pull or a larger push than the row shows.
+  If any overloads it, the row says so.
+- The last line starts with HOLDS if the truss holds under every combination, and otherwise with
+  FAILS. The exit code agrees. Each combination's own HOLDS or FAILS line is only tested.
 
-The proofs stop at the rows' cells: writing out the numbers and lining up the columns are only
-tested. They don't say that the tool always reaches a verdict.
+**Proved,** for `--idle-below`, which is the one exception to those rules on rows:
+- A member is shown as idle, with no margin, if its force is below FORCE and it isn't overloaded. With
+  combinations, that has to be so under each one in the report. No other row changes, so no overload
+  is hidden.
+- Such a member keeps its own force. With combinations, none gives it a larger one than it shows.
+- FORCE can't change the verdict, the exit code or a refusal.
 
-**Checked on every run,** and proved never to be skipped. An answer that fails is never printed, and
-the exit code is 4. The checks share none of the solver's matrices. Apart from the first, it's only
-tested that they check what's said here.
+**Checked on every run.** It's proved that no answer is printed unless it has passed these checks.
+That they check what's said here is proved for the first, and only tested for the rest. They share
+none of the solver's matrices. If an answer fails one, the exit code is 4, unless the truss is then
+found to be a mechanism.
 - No tie pushes, so none is ever marked as pushing.
 - No support moves. The forces balance the loads at every joint, and agree with each member's
   stretch, to a millionth of the largest force.
-- A truss that gets forces can't move freely, apart from play that a slack tie catches. The solver
-  has to show forces that pull every idle tie taut with no load, and forces that balance a fixed,
-  random-looking load on every joint. A mechanism could only pass if that load happened to drive it
-  by almost nothing, or if a tie's pull were only rounding error. So a truss with a tie that barely
-  pulls, or that's almost a mechanism, is searched again by its shape alone, which is only tested.
-- A refusal rests on movements that shift no support, change no bar's length, stretch no tie and
-  aren't resisted by the loads. Each follows on from the ones before it, so it may take up a tie that
-  they slackened, or go against the loads once they've driven a collapse. A bar may be off by a
-  ten-millionth of the whole movement's size, and a tie by a millionth more. A movement that fails
-  is left out, and at least one has to pass. It's proved that the joints named are just those that
-  these movements shift.
+- A truss that gets forces can't move freely, apart from play that a slack tie catches. To show that,
+  the solver has to find forces that pull every idle tie taut with no load, and others that balance a
+  fixed, random-looking load on every joint. A mechanism could still pass if that load barely drives
+  it, or if a tie's pull is only rounding error. So a truss with a tie that barely pulls, or that's
+  almost a mechanism, gets a second search for free movements, which is only tested.
+- A refused truss has at least one free movement: it shifts no support, changes no bar's length,
+  stretches no tie and isn't resisted by the loads. A bar may be off by a ten-millionth of the whole
+  movement's size, and a tie by a millionth more. If there are several, each follows on from those
+  before it. So it may take up a tie that they slackened, or go against the loads once a collapse has
+  begun. It's proved that the joints named are just those that these movements shift, by over a
+  millionth as far as the joint that moves most.
 
 **Only tested:**
 - That the ties settle and a verdict is reached, that a refusal leaves out no free joint, which ties
@@ -273,5 +276,5 @@ tested that they check what's said here.
   are compared with a model and a run without the option, for generated hangers under combinations.
 - Reading the file, including its units, each shape's area and inertia, and the members' weight. So
   it's only tested that no load is left out: generated cases are compared with sums in whole numbers.
-- The rest of the printed text, such as the table of movements, the refusals under each combination
-  and the names in the last line.
+- The rest of the printed text, such as the table of movements, the way that each free joint moves,
+  and the refusals under each combination.
