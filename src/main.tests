@@ -280,6 +280,123 @@ test "idle guys steady a post with half their stiffness" with scenarios {
   })
 }
 
+const unevenly_guyed_post = """
+  material steel 210 235
+  section post steel tube 100 5
+  section rod steel rod 24
+  section wire steel rod 2
+  joint A 0 0
+  joint T 0 3
+  joint L -1 0
+  joint R 1 0
+  support A pin
+  support L pin
+  support R pin
+  bar post A T post
+  tie stout L T rod
+  tie thin R T wire
+  load T -0.1 -100
+
+  """
+
+test "a stout guy doesn't steady a post against a lean that slackens it" with scenarios {
+  on_wire = """
+    member  kind  state    force kN  margin  against
+    post    bar   pushing   100.300    3.49  yielding
+    stout   tie   idle        0.000
+    thin    tie   pulling     0.316    2.33  yielding
+
+    joint  right mm   up mm
+    A         0.000   0.000
+    T        -7.674  -0.960
+    L         0.000   0.000
+    R         0.000   0.000
+
+    Slack ties, which drop out: stout.
+
+    """
+    + unsteady
+  on_rod = """
+    member  kind  state    force kN  margin  against
+    post    bar   pushing   100.300    3.49  yielding
+    stout   tie   idle        0.000
+    thin    tie   pulling     0.316   58.36  yielding
+
+    joint  right mm   up mm
+    A         0.000   0.000
+    T        -3.072  -0.960
+    L         0.000   0.000
+    R         0.000   0.000
+
+    Slack ties, which drop out: stout.
+    HOLDS: the least margin is 3.49, in post.
+
+    """
+  with_tool(() => {
+    expect run_command("", input: unevenly_guyed_post)
+      == CommandResult { exit_code: 1, stdout: on_wire }
+    expect run_command("", input: unevenly_guyed_post.replace("rod 2\n", "rod 10\n"))
+      == CommandResult { stdout: on_rod }
+  })
+}
+
+test "a shed fails if it can sway in a way that slackens both of its stout ties" with scenarios {
+  input = """
+    material steel 210 235
+    section post steel tube 100 5
+    section rod steel rod 24
+    section wire steel rod 2
+    joint A 0 0
+    joint B 1 0
+    joint C 2 0
+    joint D 0 3
+    joint E 1 3
+    joint F 2 3
+    support A pin
+    support B pin
+    support C pin
+    bar AD A D post
+    bar BE B E post
+    bar CF C F post
+    bar DE D E post
+    bar EF E F post
+    tie AE A E rod
+    tie BF B F rod
+    tie BD B D wire
+    tie CE C E wire
+    load D -0.2 -60
+    load E 0 -60
+    load F 0 -60
+    """
+  stdout = """
+    member  kind  state    force kN  margin  against
+    AD      bar   pushing    60.300    5.81  yielding
+    BE      bar   pushing    60.300    5.81  yielding
+    CF      bar   pushing    60.000    5.84  yielding
+    DE      bar   pulling     0.100    >999  yielding
+    EF      bar   idle        0.000
+    AE      tie   idle        0.000
+    BF      tie   idle        0.000
+    BD      tie   pulling     0.316    2.33  yielding
+    CE      tie   pulling     0.316    2.33  yielding
+
+    joint  right mm   up mm
+    A         0.000   0.000
+    B         0.000   0.000
+    C         0.000   0.000
+    D        -6.525  -0.577
+    E        -6.525  -0.577
+    F        -6.525  -0.574
+
+    Slack ties, which drop out: AE, BF.
+
+    """
+    + unsteady
+  with_tool(() => {
+    expect run_command("", input: input) == CommandResult { exit_code: 1, stdout }
+  })
+}
+
 test "a slender mast fails if it would buckle as a whole" with scenarios {
   // It's 30 m high and 0.3 m wide, so EI is 4,500 kN m², and Euler's load is 12.3 kN.
   var mast = "material steel 200 250\nsection s steel custom 500 200000\n"
