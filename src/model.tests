@@ -1,6 +1,7 @@
 // Compares the solver with a slow model, on trusses whose joints lie on whole centimeters. A grid
 // puts many joints in line and leaves many ties exactly idle, which is where floats go wrong.
 import big { Integer }
+import math
 import random
 import vectors { vec2 }
 import ./check { check_truss }
@@ -494,12 +495,13 @@ test "many trusses move too far just when they do at some end of their play" {
   expect seeds.count(seed => compare_turning(larger_truss(seed))) >= 10
 }
 
-// Returns true if the sum that README.md gives is above zero for every movement, with each force
-// multiplied by `scale`. It writes that sum out as a full matrix, and looks at its pivots.
-fn Model.is_steady(self, truss: Truss, forces: [F64], scale: F64) -> Bool {
-  size = @unknowns.size
-  var rows = List.filled(size, List.filled(size, 0.0))
-  for index, member in truss.members {
+// A member's part in the sum that README.md gives for steadiness. It adds `along` times the square
+// of its stretch, and `across` times the square of its shift. Each list has a weight for each unknown.
+data Spring { stretch: List<F64>, shift: List<F64>, along: F64, across: F64, is_idle_tie: Bool }
+
+fn Model.springs(self, truss: Truss, forces: [F64]) -> List<Spring> {
+  List.filled_by(truss.members.size, index => {
+    member = truss.members[index]
     span = truss.joints[member.to].at - truss.joints[member.from].at
     length = span.length()
     signs = @unknowns.map(((joint, _)) => if joint == member.to {
@@ -510,45 +512,131 @@ fn Model.is_steady(self, truss: Truss, forces: [F64], scale: F64) -> Bool {
       0.0
     })
 
-    stretch = List.filled_by(size, at => signs[at] * [span.x, span.y][@unknowns[at].1] / length)
-    shift = List.filled_by(size, at => signs[at] * [-span.y, span.x][@unknowns[at].1] / length)
-    var ea = member.section.material.modulus * member.section.area
-    if member.kind == :tie and forces[index] == 0.0 { ea /= 2.0 }
+    axes = @unknowns.map(unknown => unknown.1)
+    Spring {
+      stretch: List.filled_by(axes.size, at => signs[at] * [span.x, span.y][axes[at]] / length),
+      shift: List.filled_by(axes.size, at => signs[at] * [-span.y, span.x][axes[at]] / length),
+      along: member.section.material.modulus * member.section.area / length,
+      across: 10.0 * forces[index] / length,
+      is_idle_tie: member.kind == :tie and forces[index] == 0.0,
+    }
+  })
+}
+
+fn sum_for(springs: [Spring], movement: [F64]) -> F64 {
+  springs.sum(spring => {
+    (stretch, shift) = (math.dot(spring.stretch, movement), math.dot(spring.shift, movement))
+    along = if spring.is_idle_tie and stretch < 0.0 { 0.0 } else { spring.along }
+    along * stretch * stretch + spring.across * shift * shift
+  })
+}
+
+// Writes the sum out as a full matrix, with each idle tie counted both ways, at its own share.
+fn matrix_for(springs: [Spring], size: Size, idle_shares: [F64]) -> List<List<F64>> {
+  var rows = List.filled(size, List.filled(size, 0.0)), shares = idle_shares.reversed()
+  for spring in springs {
+    share = if spring.is_idle_tie { shares.pop() else panic("each has a share") } else { 1.0 }
     for i in 0..size {
-      if signs[i] == 0.0 { continue }
+      if spring.stretch[i] == 0.0 and spring.shift[i] == 0.0 { continue }
       for j in 0..size {
-        rows[i][j] += ea / length * stretch[i] * stretch[j]
-          + 10.0 * scale * forces[index] / length * shift[i] * shift[j]
+        rows[i][j] += share * spring.along * spring.stretch[i] * spring.stretch[j]
+          + spring.across * spring.shift[i] * spring.shift[j]
       }
     }
   }
 
-  for pivot in 0..size {
+  rows
+}
+
+fn has_positive_pivots(take rows: List<List<F64>>) -> Bool {
+  for pivot in 0..rows.size {
     if rows[pivot][pivot] <= 0.0 { return false }
-    for i in pivot + 1..size {
+    for i in pivot + 1..rows.size {
       share = rows[i][pivot] / rows[pivot][pivot]
-      for j in pivot..size { rows[i][j] -= share * rows[pivot][j] }
+      for j in pivot..rows.size { rows[i][j] -= share * rows[pivot][j] }
     }
   }
 
   true
 }
 
-// Scales the loads to just either side of the limit on steadiness, with members that are too strong
-// to fail. Returns whether that limit comes before the one on turning, and so decides the verdict.
-fn compare_steadiness(truss: Truss) -> Bool {
-  :stands(solution) = solve(truss) else return false
-  model = Model(truss)
-  var steady = 1e-12, unsteady = 1e6
-  if model.is_steady(truss, solution.response.forces, unsteady) { return false }
-  while unsteady > 1.00001 * steady {
-    middle = (steady * unsteady).sqrt()
-    if model.is_steady(truss, solution.response.forces, middle) {
-      steady = middle
-    } else {
-      unsteady = middle
+// Returns the eigenvectors of a symmetric matrix, by Jacobi's rotations.
+fn modes(take rows: List<List<F64>>) -> List<List<F64>> {
+  size = rows.size
+  var found = List.filled_by(size, i => List.filled_by(size, j => if i == j { 1.0 } else { 0.0 }))
+  var has_turned = true
+  while has_turned {
+    has_turned = false
+    for i in 0..size {
+      for j in 0..i {
+        if rows[i][j].abs() <= 1e-13 * (rows[i][i].abs() + rows[j][j].abs()) { continue }
+        angle = (2.0 * rows[i][j] / (rows[i][i] - rows[j][j])).atan() / 2.0
+        (cos, sin) = (angle.cos(), angle.sin())
+        for k in 0..size {
+          (rows[i][k], rows[j][k]) = turned(rows[i][k], rows[j][k], cos, sin)
+          (found[i][k], found[j][k]) = turned(found[i][k], found[j][k], cos, sin)
+        }
+
+        for edit row in rows { (row[i], row[j]) = turned(row[i], row[j], cos, sin) }
+        (rows[i][j], rows[j][i]) = (0.0, 0.0)
+        has_turned = true
+      }
     }
   }
+
+  found
+}
+
+fn turned(a: F64, b: F64, cos: F64, sin: F64) -> (F64, F64) { (cos * a + sin * b, cos * b - sin * a) }
+
+// Returns true if the sum is above zero for every movement. Of the movements of one size, that with
+// the least sum is a mode of the frame without the ties that it shortens. So this tries the modes
+// for each choice of idle ties.
+fn Model.is_steady(self, truss: Truss, forces: [F64]) -> Bool {
+  springs = @springs(truss, forces)
+  idle_count = springs.count(spring => spring.is_idle_tie)
+  for choice in 0..1 << idle_count {
+    rows = matrix_for(springs, @unknowns.size, List.filled_by(idle_count, at => F64((choice >> at) & 1)))
+    if has_positive_pivots(rows) { continue }
+    for mode in modes(rows) {
+      if min(sum_for(springs, mode), sum_for(springs, mode.map(part => -part))) <= 0.0 { return false }
+    }
+  }
+
+  true
+}
+
+// With more than ten idle ties, a frame only has to fail if it does with each at half, both ways.
+fn Model.is_steady_at_half(self, truss: Truss, forces: [F64]) -> Bool {
+  springs = @springs(truss, forces)
+  halves = springs.filter(spring => spring.is_idle_tie).map(_ => 0.5)
+  has_positive_pivots(matrix_for(springs, @unknowns.size, halves))
+}
+
+fn Model.may_pass(self, truss: Truss, forces: [F64]) -> Bool {
+  if truss.idle_ties(forces).size <= 10 { return @is_steady(truss, forces) }
+  @is_steady_at_half(truss, forces)
+}
+
+// Scales the loads to just either side of where the check of steadiness changes its answer, with
+// members that are too strong to fail. The model has to agree on both sides. Returns whether that
+// limit comes before the one on turning, and so decides the verdict.
+fn compare_steadiness(truss: Truss) -> Bool {
+  :stands(solution) = solve(truss) else return false
+  (model, forces) = (Model(truss), solution.response.forces)
+  var steady = 1e-12, unsteady = 1e6
+  if is_steady(truss, times(forces, unsteady)) {
+    expect model.may_pass(truss, times(forces, unsteady))
+    return false
+  }
+
+  while unsteady > 1.00001 * steady {
+    middle = (steady * unsteady).sqrt()
+    if is_steady(truss, times(forces, middle)) { steady = middle } else { unsteady = middle }
+  }
+
+  expect model.may_pass(truss, times(forces, 0.9999 * steady))
+  expect not model.is_steady(truss, times(forces, 1.0001 * unsteady))
 
   var decides = true
   for (scale, verdict) in [
@@ -574,11 +662,33 @@ fn compare_steadiness(truss: Truss) -> Bool {
   decides
 }
 
+fn times(forces: [F64], scale: F64) -> List<F64> { forces.map(force => scale * force) }
+
+// 1 to 6 weighted posts, each with a stay to either side, and some with a beam to the one before.
+// Those range from wires to stout rods, so a sway can be firmly resisted one way and barely the other.
+fn uneven_shed(seed: Int) -> Truss {
+  var rng = random.new(seed)
+  count = rng.between(1, 6)
+  var text = "joint t0 0 0; support t0 pin; joint t{count + 1} 9 0; support t{count + 1} pin;"
+  for size in 0..4 { text += "section s{size} steel custom {10.pow(size)}e-1 1;" }
+  for post in 1..=count {
+    wind = if rng.chance(0.2) { rng.between(-1, 1) } else { 0 }
+    text += "joint b{post} {post} 0; support b{post} pin; joint t{post} {post} {rng.between(2, 4)};"
+      + "bar post{post} b{post} t{post} s; load t{post} {wind}e-2 {-100 * rng.between(1, 2)};"
+      + "tie left{post} t{post} t{rng.below(post)} s{rng.below(4)};"
+      + "tie right{post} t{post} t{rng.between(post + 1, count + 1)} s{rng.below(4)};"
+    if rng.chance(0.2) { text += "bar beam{post} t{post - 1} t{post} s{rng.below(4)};" }
+  }
+
+  sketch(text)
+}
+
 test "a truss that's otherwise sound holds just when it's steady" (seed: u32) {
   set_time_limit(120s)
   _ = compare_steadiness(small_truss(seed))
   _ = compare_steadiness(larger_truss(seed))
   _ = compare_steadiness(stayed_posts(seed))
+  _ = compare_steadiness(uneven_shed(seed))
 }
 
 test "many trusses that are otherwise sound hold just when they're steady" {
@@ -587,6 +697,16 @@ test "many trusses that are otherwise sound hold just when they're steady" {
   expect seeds.count(seed => compare_steadiness(small_truss(seed))) >= 25
   expect seeds.count(seed => compare_steadiness(larger_truss(seed))) >= 25
   expect seeds.count(seed => compare_steadiness(stayed_posts(seed))) >= 25
+}
+
+test "sheds with any number of idle ties, up to ten and past it, get the model's verdict" {
+  set_time_limit(120s)
+  idle_counts = List.filled_by(1000, uneven_shed).filter_map(shed => {
+    :stands(solution) = solve(shed) else return none
+    if compare_steadiness(shed) { shed.idle_ties(solution.response.forces).size } else { none }
+  })
+
+  for count in 1..=11 { expect idle_counts.count(found => found == count) >= 3 }
 }
 
 // A roof of four panels, whose web is partly or mostly ties, with some of it left out.
