@@ -15,8 +15,9 @@
 5. The forces balance my loads at every joint, and agree with how far each member stretches.
 6. A member that would yield or buckle is never passed as safe.
 7. A mistake in my file is pointed out, and never guessed at.
-8. A frame that isn't steady is never passed, however small a part of the truss is at fault.
-9. A steady frame is never failed as unsteady, even if it has slack ties or play.
+8. A frame with up to ten idle ties is never passed unless it's steady, however small a part of the
+   truss is at fault. With more, it at least fails if it's unsteady with each at half, both ways.
+9. A steady frame of any size is never failed as unsteady, even if it has slack ties or play.
 10. Each combination gets the forces and verdict that its loads would get in a file of their own, and
     the supports balance those loads.
 11. The report on combinations never passes a truss that fails or folds under any of them, and shows

@@ -166,9 +166,14 @@ L is the member's drawn length, and its force is negative if it pushes. `stretch
 move apart along it, and `shift` is how far one end moves across it, relative to the other. A frame
 that isn't steady keeps its figures, but fails.
 
-A tie with no force resists one way only, so it counts with half its E*A. That's the rule's limit: the
-tie is counted even where the collapse would only slacken it further. So if a frame relies on such
-ties, see that they brace it in both directions.
+An idle tie, which is one with no force, resists one way only. It counts with all its E*A in a movement
+that stretches it, and with none in one that shortens it. The rule has two limits:
+- **A tie that pulls, however little, counts both ways,** though a small lean could slacken it.
+- **With more than ten idle ties in the file, a frame that isn't steady can still hold.** Each of them
+  then counts both ways, with half its E*A. That never fails a steady frame, but it can miss a collapse
+  that slackens a stout tie.
+
+So if a frame relies on such ties, see that they brace it firmly in both directions.
 
 This is for sketches. It applies no safety factors to the members, and takes bars to be perfectly
 straight, so a real strut buckles sooner. A member only weighs anything if its material has a
@@ -266,8 +271,9 @@ found to be a mechanism.
   movements that all the rest are mixes of.
 - That no member turns too far anywhere else in the play of a truss that holds. The model tries every
   end of the play.
-- That the check of steadiness follows the rule above. It's compared with the model a ten-thousandth
-  to either side of the limit, and with hand calculations for an arch, a mast and a 5,000 m girder.
+- That the check of steadiness follows the rule above, with up to ten idle ties and with more. It's
+  compared with the model a ten-thousandth to either side of the limit, and with hand calculations for
+  an arch, a mast, a guyed post and a 5,000 m girder.
 - That each combination gets the forces and verdict that its loads would in a file of their own, that
   the supports balance those loads, and that `most pull` and `most push` are forces that do occur.
   These are compared with separate files for 500 bridges, and for generated ones.

@@ -6,6 +6,17 @@ import math
 
 pub data Term { column: Size, value: F64 }
 
+// A row that measures a motion, such as a member's stretch.
+pub type Gauge = List<Term>
+
+pub fn read(gauge: Gauge, motion: [F64]) -> F64 {
+  gauge.sum(term => term.value * motion[term.column])
+}
+
+pub fn add(edit forces: List<F64>, gauge: Gauge, force: F64) {
+  for term in gauge { forces[term.column] += force * term.value }
+}
+
 // Each row of R starts at the diagonal, and leaves off the zeros at its end.
 pub type Factor { rows: List<List<F64>> }
 
@@ -30,7 +41,7 @@ pub fn Factor.new(column_count: Size, take rows: List<List<Term>>, ridge: F64) -
 }
 
 // The row has to reach at least as far as any that was added before it.
-fn Factor.add_row(edit self, start: Size, take row: List<F64>) {
+pub fn Factor.add_row(edit self, start: Size, take row: List<F64>) {
   for at in 0..row.size { rotate_into(edit @rows[start + at], edit row[at..]) }
 }
 
@@ -66,32 +77,39 @@ pub fn Factor.solve(self, take values: List<F64>) -> List<F64> {
   values
 }
 
-// Returns true if |Ax| is more than |Bx| for every x but zero, where this is A's factor and `other`
-// is B's. That's so if AᵀA - BᵀB has a triangle of its own, which this finds a row at a time.
-pub fn Factor.outweighs(self, other: Factor) -> Bool {
+// Returns a number of R, which is zero outside its band.
+pub fn Factor.entry(self, row: Size, column: Size) -> F64 {
+  @rows.get(row)?.get(column - row) else 0.0
+}
+
+// Returns the triangle for AᵀA - BᵀB, where this is A's factor and `other` is B's. There's only one
+// if |Ax| is more than |Bx| for every x but zero.
+pub fn Factor.less(self, other: Factor) -> Factor? {
   require other.rows.size == @rows.size
 
   // This is the part of B that has been reached, and is still to be subtracted.
-  var owed = Factor(@rows.size, [], 0.0), end = 0
+  var owed = Factor(@rows.size, [], 0.0), end = 0, rows = List<List<F64>>()
   for column, row in @rows {
     end = max(end, column + max(row.size, other.rows[column].size))
     owed.add_row(column, padded(other.rows[column], end - column))
-    pivot = padded(row, end - column)
+    var pivot = padded(row, end - column)
     var rest = padded(owed.rows[column], end - column)
     ratio = rest[0] / pivot[0]
-    if not ratio.abs() < 1.0 { return false }
+    if not ratio.abs() < 1.0 { return none }
 
     // A hyperbolic rotation. Working `rest` out from the new pivot keeps rounding from growing.
     scale = ((1.0 - ratio) * (1.0 + ratio)).sqrt()
+    pivot[0] *= scale
     for at in 1..rest.size {
-      new_pivot = (pivot[at] - ratio * rest[at]) / scale
-      rest[at] = scale * rest[at] - ratio * new_pivot
+      pivot[at] = (pivot[at] - ratio * rest[at]) / scale
+      rest[at] = scale * rest[at] - ratio * pivot[at]
     }
 
+    rows.push(pivot)
     owed.add_row(column + 1, rest[1..])
   }
 
-  true
+  Factor { rows }
 }
 
 fn padded(take row: List<F64>, size: Size) -> List<F64> {

@@ -1,11 +1,11 @@
 // Finds a motion that keeps some gauges at zero and takes others no higher, however nearly the
-// gauges depend on each other. A gauge is a row that measures a motion, such as a member's stretch.
+// gauges depend on each other.
 //
 // Each one-way gauge gets a pull that fades as its gap opens, with pull * gap = 1, and every column
 // is tethered by a very weak spring. So no force is ever large, and no gauge has to be switched on
 // or off. A free motion drifts until the tethers stop it, much further than any other can.
 import math
-import ./band { Factor, Term }
+import ./band { Factor, Gauge, Term, add, read }
 
 // The square root of a tether's stiffness. A free motion drifts by about 1 / tether.
 const tether = 1e-13
@@ -23,8 +23,6 @@ const step_share = 0.9
 
 // It takes some 5 to 50 steps. If rounding keeps it from settling, the motion so far is judged.
 const most_steps = 200
-
-type Gauge = List<Term>
 
 // The last of the one-way gauges may have terms in any columns. The rest have to suit a `Factor`.
 pub data Gauges { column_count: Size, fixed: List<Gauge>, one_way: List<Gauge> }
@@ -119,9 +117,3 @@ fn Gauges.respond(self, tensions: [Tension], forces: [F64], last_pull: F64) -> L
 }
 
 fn norm(parts: [F64]) -> F64 { math.dot(parts, parts).sqrt() }
-
-fn read(gauge: Gauge, motion: [F64]) -> F64 { gauge.sum(term => term.value * motion[term.column]) }
-
-fn add(edit forces: List<F64>, gauge: Gauge, force: F64) {
-  for term in gauge { forces[term.column] += force * term.value }
-}

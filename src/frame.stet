@@ -5,6 +5,7 @@ import vectors { Vec2 }
 import ./band { Factor, Term }
 import ./drift { Gauges }
 import ./ordering
+import ./squares { Squares }
 import ./truss { Response, Truss, Vector, largest_magnitude }
 
 // A motion is free if it stretches the members by no more than about this share of its own size.
@@ -183,12 +184,17 @@ fn Link.pull(self, edit loads: [Vector], force: F64) {
 
 // Returns true if every movement gives a sum above zero, where each member adds `along` times the
 // square of its stretch, and `across` times the square of its shift. Only `across` may be negative.
-pub fn Frame.resists_every_motion(self, along: [F64], across: [F64]) -> Bool {
-  stretches = @rows((member, direction) => direction.scale(along[member].sqrt()))
-  steadying = @rows((member, direction) => shift_gauge(direction, across[member]))
-  upsetting = @rows((member, direction) => shift_gauge(direction, -across[member]))
-  Factor(@freedoms.size, stretches + steadying, 0.0)
-    .outweighs(Factor(@freedoms.size, upsetting, 0.0))
+// The members in `one_way` add nothing for a stretch that's negative.
+pub fn Frame.resists_every_motion(self, along: [F64], across: [F64], one_way: [Size]) -> Bool {
+  var both_ways = copy along, outward = along.map(_ => 0.0)
+  for member in one_way { swap(edit both_ways[member], edit outward[member]) }
+  Squares {
+    column_count: @freedoms.size,
+    added: @rows((member, direction) => direction.scale(both_ways[member].sqrt()))
+      + @rows((member, direction) => shift_gauge(direction, across[member])),
+    one_way: @rows((member, direction) => direction.scale(outward[member].sqrt())),
+    subtracted: @rows((member, direction) => shift_gauge(direction, -across[member])),
+  }.is_always_positive()
 }
 
 // This is zero unless the stiffness is positive.

@@ -238,7 +238,7 @@ const guyed_post = """
 
   """
 
-test "idle guys steady a post with half their stiffness" with scenarios {
+test "of two idle guys, only the one that a lean stretches steadies a post" with scenarios {
   under = """
     member  kind  state    force kN  margin  against
     post    bar   pushing     4.500    7.98  buckling

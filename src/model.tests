@@ -496,7 +496,8 @@ test "many trusses move too far just when they do at some end of their play" {
 }
 
 // A member's part in the sum that README.md gives for steadiness. It adds `along` times the square
-// of its stretch, and `across` times the square of its shift. Each list has a weight for each unknown.
+// of its stretch, and `across` times the square of its shift. Each list has a weight for each
+// unknown.
 data Spring { stretch: List<F64>, shift: List<F64>, along: F64, across: F64, is_idle_tie: Bool }
 
 fn Model.springs(self, truss: Truss, forces: [F64]) -> List<Spring> {
@@ -587,7 +588,9 @@ fn modes(take rows: List<List<F64>>) -> List<List<F64>> {
   found
 }
 
-fn turned(a: F64, b: F64, cos: F64, sin: F64) -> (F64, F64) { (cos * a + sin * b, cos * b - sin * a) }
+fn turned(a: F64, b: F64, cos: F64, sin: F64) -> (F64, F64) {
+  (cos * a + sin * b, cos * b - sin * a)
+}
 
 // Returns true if the sum is above zero for every movement. Of the movements of one size, that with
 // the least sum is a mode of the frame without the ties that it shortens. So this tries the modes
@@ -596,10 +599,13 @@ fn Model.is_steady(self, truss: Truss, forces: [F64]) -> Bool {
   springs = @springs(truss, forces)
   idle_count = springs.count(spring => spring.is_idle_tie)
   for choice in 0..1 << idle_count {
-    rows = matrix_for(springs, @unknowns.size, List.filled_by(idle_count, at => F64((choice >> at) & 1)))
+    rows =
+      matrix_for(springs, @unknowns.size, List.filled_by(idle_count, at => F64((choice >> at) & 1)))
     if has_positive_pivots(rows) { continue }
     for mode in modes(rows) {
-      if min(sum_for(springs, mode), sum_for(springs, mode.map(part => -part))) <= 0.0 { return false }
+      if min(sum_for(springs, mode), sum_for(springs, mode.map(part => -part))) <= 0.0 {
+        return false
+      }
     }
   }
 
@@ -665,7 +671,8 @@ fn compare_steadiness(truss: Truss) -> Bool {
 fn times(forces: [F64], scale: F64) -> List<F64> { forces.map(force => scale * force) }
 
 // 1 to 6 weighted posts, each with a stay to either side, and some with a beam to the one before.
-// Those range from wires to stout rods, so a sway can be firmly resisted one way and barely the other.
+// Those range from wires to stout rods, so a sway can be firmly resisted one way and barely the
+// other.
 fn uneven_shed(seed: Int) -> Truss {
   var rng = random.new(seed)
   count = rng.between(1, 6)
@@ -677,7 +684,9 @@ fn uneven_shed(seed: Int) -> Truss {
       + "bar post{post} b{post} t{post} s; load t{post} {wind}e-2 {-100 * rng.between(1, 2)};"
       + "tie left{post} t{post} t{rng.below(post)} s{rng.below(4)};"
       + "tie right{post} t{post} t{rng.between(post + 1, count + 1)} s{rng.below(4)};"
-    if rng.chance(0.2) { text += "bar beam{post} t{post - 1} t{post} s{rng.below(4)};" }
+    if rng.chance(0.2) {
+      text += "bar beam{post} t{post - 1} t{post} s{rng.below(4)};"
+    }
   }
 
   sketch(text)

@@ -28,6 +28,43 @@ test "a joint that's barely held is steady until something pushes on it" {
   expect is_steady(truss, [load, load]) == holds
 }
 
+test "a joint that's barely held is judged by that, however stout the ties that it would slacken" {
+  // Both ties are on the same side of the line, and the bars are as in the test above.
+  (load, holds) = each((0.0, true), (-1e-12, true), (-1e-10, false))
+  truss = sketch("""
+    joint A 0 0; joint B {0.6 - 0.8 * 2e-8} {0.8 + 0.6 * 2e-8}; joint C 1.2 1.6
+    joint D 1.4 0.2; joint E 2.2 -0.4; support D pin; support E pin
+    support A pin; support C pin; bar a A B s; bar b B C s; tie d B D s; tie e B E s
+    """)
+  expect is_steady(truss, [load, load, 0.0, 0.0]) == holds
+}
+
+// A post that's 3 m high, with stout guys on its left, and a wire on its right that gives 10 kN/m.
+fn guyed_post(guys: Int) -> Truss {
+  var text = """
+    section wire steel custom 0.05 1; joint A 0 0; joint T 0 3; joint L -1 3; joint R 1 3
+    support A pin; support L pin; support R pin; bar post A T s; tie wire T R wire
+
+    """
+  for guy in 0..guys { text += "tie guy{guy} L T s;" }
+  sketch(text)
+}
+
+test "a post with up to ten idle ties is only as steady as its weaker side" {
+  (guys, (load, holds)) = (each(1..=9), each((2.9999, true), (3.0001, false)))
+  expect is_steady(guyed_post(guys), [-load, 0.0] + List.filled(guys, 0.0)) == holds
+}
+
+test "with more than ten idle ties, each counts at half" {
+  // That comes to 500,005 kN/m.
+  (load, holds) = each((150_001.0, true), (150_002.0, false))
+  expect is_steady(guyed_post(10), [-load] + List.filled(11, 0.0)) == holds
+}
+
+test "a tie that pulls, however little, counts both ways" {
+  expect is_steady(guyed_post(1), [-1000.0, 0.0, 1e-6])
+}
+
 test "a very slender girder is steady up to a tenth of Euler's load" {
   // EI is 50,000 kN m², so over 5,000 m that load is 0.019739 kN.
   (load, holds) = each((0.0, true), (0.00197, true), (0.00198, false))

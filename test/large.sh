@@ -58,6 +58,22 @@ for roller in b5000 b100; do
   done
 done
 
+# With bars for diagonals, its only idle ties are ten stout guys on a post beside it. The post falls
+# the way that slackens them all, unless the wire on its other side is a rod.
+for size in 2 10; do
+  {
+    sed '/^tie down/d; s/^tie up\(.*\) r$/bar up\1 s/' girder
+    printf '%s\n' "section wire steel rod $size" 'joint A -9 0' 'joint T -9 3' 'joint L -10 0' \
+      'joint R -8 0' 'support A pin' 'support L pin' 'support R pin' 'bar post A T s' \
+      'tie wire R T wire' 'load T -0.1 -100'
+    awk 'BEGIN { for (i = 0; i < 10; i++) print "tie guy" i " L T r" }'
+  } > guyed
+  timeout 30 "$PROGRAM" guyed > "out$size" || test $? = 1
+  test "$(grep -Ec ' tie +idle ' "out$size")" = 10
+done
+grep -q '^FAILS: the frame as a whole ' out2
+grep -q '^HOLDS: ' out10
+
 # A kinked roof beside the girder is still refused, and only joints of the roof are named.
 roof=$(dirname "$0")/kinked_roof.truss
 { cat unloaded; grep -E '^(joint|support|bar|tie) ' "$roof" | sed -E 's/ (big|w|t)$/ s/'; } > kinked
