@@ -1,4 +1,5 @@
 // These tests run the real main on a simulated machine.
+import decimal
 import server/scenarios { CommandResult, run_command, start_command }
 
 // A 3-4-5 gable, small enough to work out by hand.
@@ -546,6 +547,51 @@ test "a bridge on a map grid is refused unless some shear pulls its one tie" wit
   with_tool(() => {
     expect run_command("", input: bridge_on_map) == CommandResult { exit_code: 3, stdout: refused }
     expect run_command("", input: bridge_on_map + "load B 0 -1") == CommandResult { stdout: holds }
+  })
+}
+
+// Both are in mm. A map reaches 100,000 km either way.
+type MapCoordinate = Int where -100_000_000_000 <= it <= 100_000_000_000
+type Dimension = Int where 500 <= it <= 4000
+
+// A footbridge of three equal panels. Its middle one has a tie, which only shear can pull taut.
+data Bridge { panel: Dimension, depth: Dimension, rise: u8, has_shear: Bool, has_weight: Bool }
+
+fn Bridge.drawn_from(self, x: Int, y: Int) -> Text {
+  var text = bridge_on_map.lines().filter(line => not line.starts_with("joint")).join("\n") + "\n"
+  for at, name in ["A", "B", "C", "D", "E", "F"] {
+    (along, up) = if at < 4 { (at, 0) } else { (at - 3, Int(@depth)) }
+    text += "joint {name} {decimal.text(x + along * @panel, 3)} "
+      + "{decimal.text(y + along * @rise + up, 3)}\n"
+  }
+
+  if @has_shear { text += "load B 0 -1\n" }
+  if @has_weight { text += "weight steel 7850\n" }
+  text
+}
+
+test "moving a truss across the map changes nothing in its report" (
+  bridge: Bridge,
+  x: MapCoordinate,
+  y: MapCoordinate,
+) with scenarios {
+  with_tool(() => {
+    expect run_command("", input: bridge.drawn_from(x, y))
+      == run_command("", input: bridge.drawn_from(0, 0))
+  })
+}
+
+test "a mechanism is refused anywhere on the map, even if it's tied to a distant joint" (
+  bridge: Bridge,
+  x: MapCoordinate,
+  y: MapCoordinate,
+) with scenarios {
+  folding = Bridge { ..bridge, has_shear: false, has_weight: false }.drawn_from(x, y)
+  input = "joint datum 0.0001 0\nsupport datum pin\nbar link datum A chord\n" + folding
+  with_tool(() => {
+    run = run_command("", input: input)
+    expect run.exit_code == 3
+    expect run.stdout.lines()[3..8].map(line => line.cut(' ').0) == ["B", "C", "E", "F", ""]
   })
 }
 
