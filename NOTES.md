@@ -25,6 +25,8 @@
 12. No load that I wrote is silently left out.
 13. `--idle-below` never changes a force, a movement, a refusal or a verdict. Without it, only a member
     with no force is idle.
+14. Moving a whole truss changes neither its verdict nor the joints that a refusal names, so a mechanism
+    is refused wherever on the map I draw it.
 
 ## Other rules
 - A frame whose play a slack tie catches is solved, and the joints that have play are named. So a

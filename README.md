@@ -54,6 +54,11 @@ Write one statement on each line, in any order. `#` starts a comment. x is to th
 | `bar NAME JOINT JOINT SECTION` | A member that pushes or pulls |
 | `tie NAME JOINT JOINT SECTION` | A member that only pulls |
 
+A truss may be drawn anywhere, such as on a map grid. Moving all of it by the same distance changes
+nothing in its report, out to the limit on any number, which is ±1e15. Coordinates are read exactly to
+22 decimals, and rounded down past that. They're taken as written, so if another program rounds them as
+it moves them, that's a slightly different truss.
+
 ## Cases and combinations
 A case exists once a load or a weight names it. Every case has to be used by a combination, and in a
 file with combinations, every load and weight needs a case. This is examples/all_weather_roof.truss:
@@ -201,8 +206,8 @@ combination takes about as long as a run of its own, and adds some 4 MB of memor
 
 ## How sure it is
 The proofs start from the truss as it was read and the forces that the solver found, and stop at what
-goes in each cell of a table. Reading the input, writing out the numbers and lining up the columns are
-only tested. The forces are checked on every run, as below. It isn't proved that the tool always
+goes in each cell of a table. Reading the input, working out each member's length and direction,
+writing out the numbers and lining up the columns are only tested. The forces are checked on every run, as below. It isn't proved that the tool always
 reaches a verdict, or that it never crashes.
 
 **Proved,** for one set of loads:
@@ -264,6 +269,8 @@ found to be a mechanism.
   are called slack, and which joints have play. These, the forces and the movements are compared with
   a slow model on 3,000 trusses and on generated ones, of 3 to 12 joints, on and off a grid. The model
   decides what can move in exact arithmetic.
+- That moving a truss changes nothing in its report. Generated bridges, of which some fold, are moved
+  by up to 100,000 km either way, and generated spans are compared with whole numbers.
 - That a truss which is plainly free is refused, and doesn't get exit code 4. This is compared with
   the model on trusses with kinks of 10 nm to 1 mm, and with absurdly thin members. There, a joint
   has to be named if it can move without disturbing a load or a kink. In kinked roofs, so does one

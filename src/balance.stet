@@ -59,7 +59,7 @@ pub fn reactions(truss: Truss, forces: [F64]) -> List<Vector> {
 fn net_forces(truss: Truss, take loads: List<Vector>, forces: [F64]) -> List<Vector> {
   var totals = loads
   for index, member in truss.members {
-    pull = truss.direction(member).scale(forces[index])
+    pull = member.direction().scale(forces[index])
     totals[member.from] += pull
     totals[member.to] -= pull
   }
@@ -72,7 +72,7 @@ fn net_forces(truss: Truss, take loads: List<Vector>, forces: [F64]) -> List<Vec
 fn fits_stretches(truss: Truss, response: Response, allowed: F64) -> Bool {
   for index, member in truss.members {
     apart = response.movements[member.to] - response.movements[member.from]
-    elastic = truss.stiffness(member) * truss.direction(member).dot(apart)
+    elastic = member.stiffness() * member.direction().dot(apart)
     expected = if member.kind == :tie { max(elastic, 0.0) } else { elastic }
     if not response.forces[index].is_near(expected, allowed) { return false }
   }

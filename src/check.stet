@@ -48,19 +48,19 @@ pub fn check_truss(truss: Truss) -> Checked {
 
   // Each margin comes from the member's own force, section and length.
   claim if succeeds and result is :solved(findings) {
-    every row in findings.members { has_true_margin(truss, row) }
+    every row in findings.members { has_true_margin(row) }
   }
 
   // A member that would yield or buckle is never passed as safe.
   claim if succeeds and result is :solved(findings) and findings.verdict is :holds {
-    every row in findings.members { withstands(truss, row) }
+    every row in findings.members { withstands(row) }
   }
 
   // A truss holds, or fails only as unsteady, just when no member turns too far, and every margin
   // is a number of 1 or more.
   claim if succeeds and result is :solved(findings) {
     (findings.verdict is :holds | :unsteady) == every row in findings.members {
-      keeps_direction(truss, row.member, findings.solution.response.movements)
+      keeps_direction(row.member, findings.solution.response.movements)
         and if row.margin is some(margin) { margin.factor >= 1.0 } else { row.state == :idle }
     }
   }

@@ -79,7 +79,8 @@ fn compare(files: Files) -> Ending {
     var total: Vector = Vec2.zero(), moment = 0.0
     for at, joint in trusses[index].joints {
       total += joint.load + one.reactions[at]
-      moment += joint.at.cross(joint.load + one.reactions[at])
+      drawn_at = vec2(4.0 * F64(at / 2), 3.0 * F64(at % 2))
+      moment += drawn_at.cross(joint.load + one.reactions[at])
     }
 
     expect total.length() < 1e-7 and moment.abs() < 1e-7

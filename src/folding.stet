@@ -38,8 +38,8 @@ pub fn collapses(truss: Truss, motions: [List<Vector>]) -> Bool {
   motions.any(motion => folding.follow(truss, motion) and folding.is_driven)
 }
 
-pub fn slackens(truss: Truss, motion: [Vector], tie: Member) -> Bool {
-  truss.direction(tie).dot(motion[tie.to] - motion[tie.from]) < -least_shortening
+pub fn slackens(motion: [Vector], tie: Member) -> Bool {
+  tie.direction().dot(motion[tie.to] - motion[tie.from]) < -least_shortening
 }
 
 // What the motions so far have done. A tie that they've slackened can't stop a little of the next
@@ -48,7 +48,7 @@ type Folding { directions: List<Vector>, is_slack: List<Bool>, is_driven: Bool =
 
 fn Folding.new(truss: Truss) -> Folding {
   Folding {
-    directions: truss.members.map(member => truss.direction(member)),
+    directions: truss.members.map(member => member.direction()),
     is_slack: truss.members.map(_ => false),
   }
 }

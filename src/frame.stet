@@ -43,8 +43,8 @@ pub fn Frame.new(truss: Truss) -> Frame {
   links = truss.members.map(member => Link {
     from: member.from,
     to: member.to,
-    direction: truss.direction(member),
-    stiffness: truss.stiffness(member),
+    direction: member.direction(),
+    stiffness: member.stiffness(),
   })
 
   Frame { joint_count: truss.joints.size, links, freedoms }

@@ -6,8 +6,8 @@ import ./truss { Joint, Member, Truss, Vector }
 // In m/s².
 const gravity = 9.81
 
-// A member's length is a difference of rounded positions, so its weight has fewer exact digits than
-// a number that's read from the file.
+// A member's weight is worked out in many rounded steps, so it has fewer exact digits than a number
+// that's read from the file.
 const weight_rounding = 1e-9
 
 // `rounding` is the share of the force by which it may be off.
@@ -44,8 +44,8 @@ fn Load.times(self, factor: F64) -> Load {
 }
 
 // Returns half of the member's weight on each of its ends. The density is in kg/m³.
-pub fn own_weight(truss: Truss, member: Member, density: F64) -> List<Load> {
-  kilonewtons = density * member.section.area * truss.span(member).length() * gravity / 1000.0
+pub fn own_weight(member: Member, density: F64) -> List<Load> {
+  kilonewtons = density * member.section.area * member.span.length() * gravity / 1000.0
   force = vec2(0.0, -kilonewtons / 2.0)
   [member.from, member.to].map(joint => Load { joint, force, rounding: weight_rounding })
 }

@@ -16,8 +16,10 @@ import ./truss { Joint, Material, Member, Section, Support, Truss, Vector }
 // 3 to 5 joints on a grid of whole meters.
 fn small_truss(seed: Int) -> Truss {
   var rng = random.new(seed), joints = List<Joint>(), members = List<Member>()
+  var places = List<Vector>()
   for index, cell in rng.sample(List.filled_by(12, cell => cell), 3 + rng.below(3)) {
-    var joint = Joint { name: "j{index}", at: vec2(F64(cell % 4), F64(cell / 4)) }
+    places.push(vec2(F64(cell % 4), F64(cell / 4)))
+    var joint = Joint { name: "j{index}" }
     if index == 0 { joint.support = :pin }
     if index == 1 or rng.chance(0.2) { joint.support = Support.all[rng.between(1, 3)] }
     if rng.chance(0.6) {
@@ -37,6 +39,7 @@ fn small_truss(seed: Int) -> Truss {
         kind: if rng.chance(tie_share) { :tie } else { :bar },
         from,
         to,
+        span: places[to] - places[from],
         section: Section { material, area: 1.0, inertia: 1.0 },
       })
     }
@@ -60,6 +63,7 @@ fn larger_truss(seed: Int) -> Truss {
   moved_share = if is_upright { 0.0 } else { F64(rng.below(3)) / 4.0 }
   wind = if is_upright { 0 } else { rng.below(2) }
   slope = rng.below(2) * rng.between(-40, 40)
+  var places = List<Vector>()
   for index in 0..columns * rows {
     (column, row) = (index % columns, index / columns)
     var x = 1234 + column * width + row * lean, y = -567 + column * slope + row * height
@@ -68,7 +72,8 @@ fn larger_truss(seed: Int) -> Truss {
       y += rng.between(-30, 30)
     }
 
-    var joint = Joint { name: "j{index}", at: vec2(F64(x) / 100.0, F64(y) / 100.0) }
+    places.push(vec2(F64(x) / 100.0, F64(y) / 100.0))
+    var joint = Joint { name: "j{index}" }
     if index == 0 { joint.support = :pin }
     if index == columns - 1 {
       joint.support = if rng.chance(0.5) { :pin } else { :roller }
@@ -92,12 +97,13 @@ fn larger_truss(seed: Int) -> Truss {
       is_tie = rng.chance(if across == up { tie_share } else { tie_share / 8.0 })
         and members.count(member => member.kind == :tie) < most_ties
       material = Material { modulus: F64(10.pow(2 + rng.below(3))), yield_stress: 1.0 }
-      is_reversed = rng.chance(0.5)
+      (start, end) = if rng.chance(0.5) { (to, from) } else { (from, to) }
       members.push(Member {
         name: "m{members.size}",
         kind: if is_tie { :tie } else { :bar },
-        from: if is_reversed { to } else { from },
-        to: if is_reversed { from } else { to },
+        from: start,
+        to: end,
+        span: places[end] - places[start],
         section: Section { material, area: F64(rng.between(1, 3)), inertia: 1.0 },
       })
     }
@@ -123,8 +129,7 @@ fn Model.new(truss: Truss, units_per_meter: F64 = 100.0) -> Model {
   }
 
   spans = truss.members.map(member => unknowns.map(((joint, axis)) => {
-    span = truss.joints[member.to].at - truss.joints[member.from].at
-    along = whole(units_per_meter * span.component(axis))
+    along = whole(units_per_meter * member.span.component(axis))
     if joint == member.to { along } else if joint == member.from { -along } else { 0 }
   }))
 
@@ -246,9 +251,7 @@ data Rest { movements: List<F64>, forces: List<F64>, slack_ties: List<Size> }
 // that's left out stretched. The other members have to be rigid.
 fn Model.rest_without(self, truss: Truss, left_out: [Size]) -> Rest? {
   size = @unknowns.size
-  lengths = truss.members.map(
-    member => 100.0 * (truss.joints[member.to].at - truss.joints[member.from].at).length()
-  )
+  lengths = truss.members.map(member => 100.0 * member.span.length())
   stiffnesses = List.filled_by(lengths.size, index => {
     section = truss.members[index].section
     section.material.modulus * section.area / (lengths[index] / 100.0)
@@ -395,7 +398,7 @@ fn compare_slackening(truss: Truss) -> Bool {
   }
 
   expect moves_freely(truss, [motion])
-  expect truss.ties().filter(tie => slackens(truss, motion, truss.members[tie])) == can_slacken
+  expect truss.ties().filter(tie => slackens(motion, truss.members[tie])) == can_slacken
   not can_slacken.is_empty()
 }
 
@@ -452,7 +455,7 @@ fn Model.furthest_turn(self, truss: Truss) -> F64 {
   var furthest = 0.0
   for rest in @rests(truss) {
     for member in truss.members {
-      span = truss.joints[member.to].at - truss.joints[member.from].at
+      span = member.span
       var across = 0.0
       for at, (joint, axis) in @unknowns {
         part = rest.movements[at] * [-span.y, span.x][axis]
@@ -503,7 +506,7 @@ data Spring { stretch: List<F64>, shift: List<F64>, along: F64, across: F64, is_
 fn Model.springs(self, truss: Truss, forces: [F64]) -> List<Spring> {
   List.filled_by(truss.members.size, index => {
     member = truss.members[index]
-    span = truss.joints[member.to].at - truss.joints[member.from].at
+    span = member.span
     length = span.length()
     signs = @unknowns.map(((joint, _)) => if joint == member.to {
       1.0
@@ -742,9 +745,13 @@ fn tied_roof(seed: Int) -> Truss {
   sketch(text)
 }
 
-fn nudge(edit rng: random.Rng) -> Vector {
+fn nudge(edit members: List<Member>, joint: Size, edit rng: random.Rng) {
   steps = vec2(F64(rng.between(-2, 2)), F64(rng.between(-2, 2)))
-  steps.scale(1.0 / F64(10.pow(rng.between(3, 8))))
+  shift = steps.scale(1.0 / F64(10.pow(rng.between(3, 8))))
+  for edit member in members {
+    if member.to == joint { member.span += shift }
+    if member.from == joint { member.span -= shift }
+  }
 }
 
 // Moves a joint or two by 10 nm to 1 mm, and may make a member absurdly thin. If anything is then
@@ -752,7 +759,7 @@ fn nudge(edit rng: random.Rng) -> Vector {
 fn compare_flawed(drawn: Truss, seed: Int) -> Bool {
   var rng = random.new(seed + 1), truss = copy drawn
   kinked = rng.sample(List.filled_by(truss.joints.size, joint => joint), rng.between(1, 2))
-  for joint in kinked { truss.joints[joint].at += nudge(edit rng) }
+  for joint in kinked { nudge(edit truss.members, joint, edit rng) }
 
   for edit member in truss.members {
     if rng.chance(0.01) { member.section.area *= 1e-20 }
@@ -834,9 +841,9 @@ fn moves_far(motion: [Integer], unknown: Int) -> Bool {
 // disturbing a load, even if that moves the kinks too. Returns whether it's refused.
 fn compare_kinked_roof(seed: Int) -> Bool {
   var rng = random.new(seed + 1), truss = tied_roof(seed)
-  for edit joint in truss.joints {
+  for index, edit joint in truss.joints {
     if joint.name == "E" and rng.chance(0.5) { joint.support = :roller }
-    if rng.chance(0.4) { joint.at += nudge(edit rng) }
+    if rng.chance(0.4) { nudge(edit truss.members, index, edit rng) }
   }
 
   model = Model(truss, units_per_meter: 1e8)

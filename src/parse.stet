@@ -1,6 +1,7 @@
 // Reads a truss file, whose format README.md describes, and converts its units to m and kN.
 import math { pi }
 import vectors { vec2 }
+import ./drawing { Drawing }
 import ./loads { Combination, Design, Load, Share, loaded, own_weight }
 import ./truss { Joint, Kind, Material, Member, Section, Support, Truss }
 
@@ -97,6 +98,7 @@ type Weight { density: F64, case: Size? }
 type Draft {
   has_combinations: Bool,
   truss: Truss = Truss { joints: [], members: [] },
+  drawing: Drawing = Drawing(),
   materials: Map<Text, Material> = Map(),
   sections: Map<Text, Section> = Map(),
   joint_positions: Map<Text, Size> = Map(),
@@ -134,8 +136,10 @@ fn Draft.add_section(edit self, statement: Statement) {
 fn Draft.add_joint(edit self, statement: Statement) {
   [name, x, y] = statement.words else fail statement.wrong_form()
   statement.check_new(@joint_positions, "joint", name)
+  for word in [x, y] { _ = statement.number(word) }
   @joint_positions[name] = @truss.joints.size
-  @truss.joints.push(Joint { name, at: vec2(statement.number(x), statement.number(y)) })
+  @truss.joints.push(Joint { name })
+  @drawing.add_joint(x, y)
 }
 
 fn Draft.add_support(edit self, statement: Statement) {
@@ -214,23 +218,26 @@ fn Draft.add_combination(edit self, statement: Statement) {
 }
 
 fn Draft.add_member(edit self, statement: Statement, kind: Kind) {
-  [name, from, to, section] = statement.words else fail statement.wrong_form()
+  [name, from_name, to_name, section] = statement.words else fail statement.wrong_form()
   statement.check_new(@member_positions, "member", name)
+  from = statement.look_up(@joint_positions, "joint", from_name)
+  to = statement.look_up(@joint_positions, "joint", to_name)
   member = Member {
     name,
     kind,
-    from: statement.look_up(@joint_positions, "joint", from),
-    to: statement.look_up(@joint_positions, "joint", to),
+    from,
+    to,
+    span: @drawing.span(from, to),
     section: statement.look_up(@sections, "section", section),
   }
 
-  if @truss.span(member).length() < smallest_size {
+  if member.span.length() < smallest_size {
     fail statement.mistake("both ends of `{name}` are in the same place")
   }
 
   material = @materials_by_section.get(section) else panic("each section has a material")
   if @weights_by_material.get(material) is some(weight) {
-    @keep(weight.case, own_weight(@truss, member, weight.density))
+    @keep(weight.case, own_weight(member, weight.density))
   }
 
   @member_positions[name] = @truss.members.size

@@ -17,11 +17,12 @@ const sample = """
 test "reads every kind of statement" {
   truss = read_truss(sample)
   expect truss.joints == [
-    Joint { name: "A", at: vec2(0.0, 0.0), support: :pin },
-    Joint { name: "B", at: vec2(3.0, 4.0), support: :wall_roller, load: vec2(1.5, -5.0) },
+    Joint { name: "A", support: :pin },
+    Joint { name: "B", support: :wall_roller, load: vec2(1.5, -5.0) },
   ]
   expect truss.members.map(member => "{member.kind} {member.name} {member.from} {member.to}")
     == ["tie stay 1 0", "bar post 0 1"]
+  expect truss.members.map(member => member.span) == [vec2(-3.0, -4.0), vec2(3.0, 4.0)]
   expect truss.members[0].section.material == Material { modulus: 2e8, yield_stress: 2.5e5 }
 }
 

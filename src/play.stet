@@ -24,11 +24,11 @@ data Turn { member: Member, across: Vector }
 // The play is made of mixes of `motions`, which have to be independent.
 pub fn end_past_limit(truss: Truss, response: Response, motions: [List<Vector>]) -> List<Vector>? {
   if motions.is_empty() { return none }
-  if truss.members.any(member => truss.turns_too_far(member, response.movements)) { return none }
+  if truss.members.any(member => member.turns_too_far(response.movements)) { return none }
 
   var corner = Corner(truss, response, motions), turns = List<Turn>()
   for member in truss.members {
-    across = truss.direction(member).perpendicular()
+    across = member.direction().perpendicular()
     turns.append([Turn { member, across }, Turn { member, across: -across }])
   }
 
@@ -36,7 +36,7 @@ pub fn end_past_limit(truss: Truss, response: Response, motions: [List<Vector>])
   turns.sort_by_int(turn => corner.edge_toward(turn) else -1)
   for turn in turns {
     corner.turn_fully(truss, turn)
-    if truss.turns_too_far(turn.member, corner.movements) { return corner.movements }
+    if turn.member.turns_too_far(corner.movements) { return corner.movements }
   }
 
   none
@@ -78,8 +78,8 @@ fn Corner.edge_toward(self, turn: Turn) -> Size? {
 fn Corner.follow(edit self, truss: Truss, edge: Size) -> Size {
   path = @edges[edge]
   stops = @idle_ties.filter_map(idle => {
-    rate = truss.stretch(truss.members[idle], path)
-    slack = max(-truss.stretch(truss.members[idle], @movements), 0.0)
+    rate = truss.members[idle].stretch(path)
+    slack = max(-truss.members[idle].stretch(@movements), 0.0)
     if rate > least_motion { (slack / rate, idle) } else { none }
   })
 
@@ -87,9 +87,9 @@ fn Corner.follow(edit self, truss: Truss, edge: Size) -> Size {
   (distance, tie) = stops.min_by(stop => stop.0) else fail Imprecise {}
   for joint, part in path { @movements[joint] += part.scale(distance) }
 
-  tightening = truss.stretch(truss.members[tie], path)
+  tightening = truss.members[tie].stretch(path)
   for other, edit motion in @edges {
-    stretch = truss.stretch(truss.members[tie], motion)
+    stretch = truss.members[tie].stretch(motion)
     if other == edge {
       motion = path.map(part => -part)
     } else if stretch.abs() > rounding_stretch {

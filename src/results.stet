@@ -22,16 +22,16 @@ pub spec fn yield_load(member: Member) -> F64 {
   member.section.material.yield_stress * member.section.area
 }
 
-pub spec fn euler_load(truss: Truss, member: Member) -> F64 {
-  length = (truss.joints[member.to].at - truss.joints[member.from].at).length()
+pub spec fn euler_load(member: Member) -> F64 {
+  length = member.span.length()
   pi * pi * member.section.material.modulus * member.section.inertia / (length * length)
 }
 
 // The margin is the force that would fail the member first, divided by the one that it carries.
-pub spec fn has_true_margin(truss: Truss, row: MemberResult) -> Bool {
+pub spec fn has_true_margin(row: MemberResult) -> Bool {
   margin = row.margin else return not (row.force > 0.0 or row.force < 0.0)
   yields_at = yield_load(row.member)
-  buckles_at = euler_load(truss, row.member)
+  buckles_at = euler_load(row.member)
   strength = if row.force < 0.0 { min(buckles_at, yields_at) } else { yields_at }
   ratio = strength / row.force.abs()
   (margin.against == :buckling) == (row.force < 0.0 and buckles_at < yields_at)
@@ -39,10 +39,10 @@ pub spec fn has_true_margin(truss: Truss, row: MemberResult) -> Bool {
 }
 
 // Says that the member neither yields nor buckles under its force, but for rounding.
-pub spec fn withstands(truss: Truss, row: MemberResult) -> Bool {
+pub spec fn withstands(row: MemberResult) -> Bool {
   row.force == 0.0
     or (yield_load(row.member) / row.force.abs() >= 1.0 - 1e-12
-      and (row.force > 0.0 or euler_load(truss, row.member) / row.force.abs() >= 1.0 - 1e-12))
+      and (row.force > 0.0 or euler_load(row.member) / row.force.abs() >= 1.0 - 1e-12))
 }
 
 pub type Verdict =
@@ -52,8 +52,8 @@ pub type Verdict =
   | moves_too_far(names: List<Text>)
 
 // Says that one end of the member moves across it by at most a twentieth of its length.
-pub spec fn keeps_direction(truss: Truss, member: Member, movements: [Vector]) -> Bool {
-  span = truss.joints[member.to].at - truss.joints[member.from].at
+pub spec fn keeps_direction(member: Member, movements: [Vector]) -> Bool {
+  span = member.span
   apart = movements[member.to] - movements[member.from]
   ((span.x * apart.y - span.y * apart.x) / (span.x * span.x + span.y * span.y)).abs() <= 0.05
 }
@@ -65,7 +65,7 @@ pub fn verdict(
   is_steady: Bool,
 ) -> Verdict {
   claim (result is :moves_too_far(_))
-    == any member in truss.members { not keeps_direction(truss, member, movements) }
+    == any member in truss.members { not keeps_direction(member, movements) }
   claim if result is not :moves_too_far(_) {
     (result is :holds | :unsteady) == every row in results { not row.is_overloaded() }
   }
@@ -73,7 +73,7 @@ pub fn verdict(
   claim if result is :holds | :unsteady { (result is :holds) == is_steady }
 
   // This comes first, because the margins mean little once the shape has changed.
-  turned = truss.members.filter(member => truss.turns_too_far(member, movements))
+  turned = truss.members.filter(member => member.turns_too_far(movements))
   if not turned.is_empty() { return :moves_too_far(turned.map(member => member.name)) }
 
   overloaded = results.filter(row => row.is_overloaded())
@@ -95,23 +95,19 @@ pub fn member_results(truss: Truss, forces: [F64]) -> List<MemberResult> {
   }
 
   claim every row in result { (row.margin is none) == (row.state == :idle) }
-  claim every row in result { has_true_margin(truss, row) }
-  claim every row in result {
-    row.force.is_nan() or row.is_overloaded() or withstands(truss, row)
-  }
+  claim every row in result { has_true_margin(row) }
+  claim every row in result { row.force.is_nan() or row.is_overloaded() or withstands(row) }
 
-  List.filled_by(forces.size, index => {
-    member = truss.members[index]
-    assess(member, truss.span(member).length(), forces[index])
-  })
+  List.filled_by(forces.size, index => assess(truss.members[index], forces[index]))
 }
 
-fn assess(member: Member, length: F64, force: F64) -> MemberResult {
+fn assess(member: Member, force: F64) -> MemberResult {
   state: State = if force > 0.0 { :pulling } else if force < 0.0 { :pushing } else { :idle }
   section = member.section
   yield_force = section.material.yield_stress * section.area
 
   // Euler's load, for a straight strut that's pinned at both ends.
+  length = member.span.length()
   buckling_force = pi * pi * section.material.modulus * section.inertia / (length * length)
 
   margin: Margin? = match state {

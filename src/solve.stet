@@ -174,7 +174,7 @@ fn refuse(truss: Truss, take folds: Folds) -> Mechanism {
   Mechanism {
     joints: moving_joints(truss, folds.motions),
     slack_ties: folds.ties.filter(
-      tie => folds.motions.any(motion => slackens(truss, motion, truss.members[tie]))
+      tie => folds.motions.any(motion => slackens(motion, truss.members[tie]))
     ),
     motions: folds.motions,
   }

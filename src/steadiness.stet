@@ -10,10 +10,10 @@ import ./truss { Truss }
 const force_factor = 10.0
 
 pub fn is_steady(truss: Truss, forces: [F64]) -> Bool {
-  var along = truss.members.map(member => truss.stiffness(member))
+  var along = truss.members.map(member => member.stiffness())
   across = List.filled_by(
     truss.members.size,
-    index => force_factor * forces[index] / truss.span(truss.members[index]).length(),
+    index => force_factor * forces[index] / truss.members[index].span.length(),
   )
 
   // An idle tie only resists a movement that stretches it.

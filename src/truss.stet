@@ -14,12 +14,9 @@ pub table Support | holds_x: Bool | holds_y: Bool {
   wall_roller     | true          | false
 }
 
-pub data Joint {
-  name: Text,
-  at: Vector,
-  support: Support = :unsupported,
-  load: Vector = Vec2.zero(),
-}
+// A joint has no position, so no answer can depend on where the truss is drawn. Its shape is in its
+// members' spans.
+pub data Joint { name: Text, support: Support = :unsupported, load: Vector = Vec2.zero() }
 
 // Both are in kN/m².
 pub data Material { modulus: F64, yield_stress: F64 }
@@ -30,36 +27,26 @@ pub data Section { material: Material, area: F64, inertia: F64 }
 // A bar can push or pull. A tie can only pull.
 pub type Kind = bar | tie
 
-// `from` and `to` are positions in the truss's list of joints.
-pub data Member { name: Text, kind: Kind, from: Size, to: Size, section: Section }
+// `from` and `to` are positions in the truss's list of joints, and `span` leads from one to the
+// other.
+pub data Member { name: Text, kind: Kind, from: Size, to: Size, span: Vector, section: Section }
 
-pub data Truss { joints: List<Joint>, members: List<Member> }
-
-// Returns the vector from the member's first joint to its second.
-pub fn Truss.span(self, member: Member) -> Vector {
-  @joints[member.to].at - @joints[member.from].at
-}
-
-pub fn Truss.direction(self, member: Member) -> Vector {
-  span = @span(member)
-  span.scale(1.0 / span.length())
-}
+pub fn Member.direction(self) -> Vector { @span.scale(1.0 / @span.length()) }
 
 // In kN for each m of stretch.
-pub fn Truss.stiffness(self, member: Member) -> F64 {
-  member.section.material.modulus * member.section.area / @span(member).length()
-}
+pub fn Member.stiffness(self) -> F64 { @section.material.modulus * @section.area / @span.length() }
 
 // Returns how much longer the movements make the member.
-pub fn Truss.stretch(self, member: Member, movements: [Vector]) -> F64 {
-  @direction(member).dot(movements[member.to] - movements[member.from])
+pub fn Member.stretch(self, movements: [Vector]) -> F64 {
+  @direction().dot(movements[@to] - movements[@from])
 }
 
-pub fn Truss.turns_too_far(self, member: Member, movements: [Vector]) -> Bool {
-  span = @span(member)
-  turn = span.cross(movements[member.to] - movements[member.from]) / span.length_squared()
+pub fn Member.turns_too_far(self, movements: [Vector]) -> Bool {
+  turn = @span.cross(movements[@to] - movements[@from]) / @span.length_squared()
   not turn.abs() <= largest_turn
 }
+
+pub data Truss { joints: List<Joint>, members: List<Member> }
 
 pub fn Truss.ties(self) -> List<Size> {
   var ties = List<Size>()
