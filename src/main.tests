@@ -1188,9 +1188,8 @@ const stayed_post = """
 
   """
 
-test "the least margin leaves out a member that counts as idle" with scenarios {
-  input = stayed_post + "load B 0.02 -4"
-  stdout = """
+test "the least margin may be in a member that's shown as idle" with scenarios {
+  light = """
     member  kind  state    force kN  margin  against
     post    bar   pushing     3.985   16.02  buckling
     stay    bar   idle        0.025
@@ -1200,12 +1199,27 @@ test "the least margin leaves out a member that counts as idle" with scenarios {
     B        -0.054  -0.081
     C         0.000   0.000
 
-    HOLDS: the least margin is 16.02, in post.
+    HOLDS: the least margin is 3.37, in stay.
+
+    """
+  near_buckling = """
+    member  kind  state    force kN  margin  against
+    post    bar   pushing     3.951   16.15  buckling
+    stay    bar   idle        0.081
+
+    joint  right mm   up mm
+    A         0.000   0.000
+    B        -0.039  -0.080
+    C         0.000   0.000
+
+    HOLDS: the least margin is 1.03, in stay.
 
     """
   with_tool(() => {
-    expect run_command("--idle-below 0.1", input: input) == CommandResult { stdout }
-    expect run_command("", input: input).stdout.ends_with(", in stay.\n")
+    expect run_command("--idle-below 0.1", input: stayed_post + "load B 0.02 -4")
+      == CommandResult { stdout: light }
+    expect run_command("--idle-below 0.1", input: stayed_post + "load B 0.065 -4")
+      == CommandResult { stdout: near_buckling }
   })
 }
 
@@ -1269,7 +1283,7 @@ test "every member can count as idle" with scenarios {
     C         0.472   0.000
     D         0.257  -0.938
 
-    HOLDS: every member is idle.
+    HOLDS: the least margin is 3.76, in DC.
 
     """
   with_tool(() => {
@@ -1277,7 +1291,7 @@ test "every member can count as idle" with scenarios {
       == CommandResult { stdout }
 
     unloaded = run_command("--idle-below 20", input: gable + "load C 0 12")
-    expect unloaded.stdout.ends_with("\nHOLDS: every member is idle.\n")
+    expect unloaded.stdout.ends_with("\nHOLDS: no member carries a force.\n")
   })
 }
 
@@ -1404,14 +1418,15 @@ const stayed_post_in_wind = stayed_post + """
 
   """
 
-test "an idle member shows its largest force, and every HOLDS line leaves it out" with scenarios {
+test "an idle member shows its largest force, and every HOLDS line still counts it" with scenarios {
+  ending = "\nHOLDS: the least margin is 3.37, in stay, under west.\n"
   with_tool(() => {
     run = run_command("--idle-below 0.1", input: stayed_post_in_wind)
     expect run.exit_code == 0 and run.stdout.contains("\nstay    bar   idle        0.050\n")
-    expect run.stdout.count(", in post") == 3 and run.stdout.count("stay") == 1
+    expect run.stdout.count(", in stay") == 2 and run.stdout.ends_with(ending)
 
     all = run_command("--idle-below 5", input: stayed_post_in_wind)
-    expect all.exit_code == 0 and all.stdout.count("HOLDS: every member is idle.\n") == 3
+    expect all.exit_code == 0 and all.stdout.count(" idle ") == 2 and all.stdout.ends_with(ending)
   })
 }
 
