@@ -1458,11 +1458,9 @@ fn VariedHanger.is_idle(self, up_to: Int) -> Bool {
   @largest() <= up_to and not (@is_slender and @pulls.any(pull => pull <= -10))
 }
 
-fn expected_holds(hangers: [VariedHanger], up_to: Int, combinations: [Int]) -> Text {
-  margins = hangers
-    .filter(hanger => not hanger.is_idle(up_to))
-    .flat_map(hanger => combinations.filter_map(under => hanger.margin(under)))
-  least = margins.min() else return "HOLDS: every member is idle."
+fn expected_holds(hangers: [VariedHanger], combinations: [Int]) -> Text {
+  margins = hangers.flat_map(hanger => combinations.filter_map(under => hanger.margin(under)))
+  least = margins.min() else return "HOLDS: no member carries a force."
   "HOLDS: the least margin is {least / 100}.{(least % 100).zero_pad(2)}, in "
 }
 
@@ -1470,7 +1468,7 @@ fn squeezed_lines(text: Str) -> List<Text> {
   text.lines().map(line => line.words().list().join(" "))
 }
 
-test "--idle-below changes just the idle members' rows and the HOLDS lines" (
+test "--idle-below changes just the idle members' rows, and each HOLDS line has the least margin" (
   hangers: VariedHangers,
   up_to: WholeForce,
 ) with scenarios {
@@ -1499,10 +1497,12 @@ test "--idle-below changes just the idle members' rows and the HOLDS lines" (
       if line == "" { combinations = [0, 1, 2] }
       if hangers.get(at - 1) is some(hanger) and hanger.is_idle(up_to) {
         expect lines[at] == "m{at - 1} bar idle {hanger.largest()}.000"
-      } else if line.starts_with("HOLDS: ") {
-        expect lines[at].starts_with(expected_holds(hangers, up_to, combinations))
       } else {
         expect lines[at] == line
+      }
+
+      if line.starts_with("HOLDS: ") {
+        expect lines[at].starts_with(expected_holds(hangers, combinations))
       }
     }
   })

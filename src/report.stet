@@ -2,7 +2,7 @@
 import printf
 import unicode
 import ./check { Findings }
-import ./combined { Envelope, Refused, Solved }
+import ./combined { Envelope, Refused, Solved, envelopes }
 import ./idle { counted_members, shown_envelopes, shown_members }
 import ./results { MemberResult, Verdict }
 import ./solve { Mechanism, MovingJoint, Solution }
@@ -26,11 +26,9 @@ pub spec fn shows(cells: [Text], row: MemberResult) -> Bool {
 }
 
 pub fn answer(truss: Truss, findings: Findings, idle_below: F64?) -> Text {
-  // It begins with the table of members, and ends with the verdict.
+  // It begins with the table of members, and ends with the verdict on them all, as they were found.
   claim result.starts_with(member_table(shown_members(findings.members, idle_below)))
-  claim result.ends_with(
-    conclusion(shown_members(findings.members, idle_below), findings.verdict, idle_below)
-  )
+  claim result.ends_with(conclusion(findings.members, findings.verdict, none))
 
   members = shown_members(findings.members, idle_below)
   [
@@ -78,6 +76,16 @@ fn least_margin(results: [MemberResult], idle_below: F64?) -> Text {
 
 // Returns the position of the first member with the least margin, and that margin.
 fn weakest(results: [MemberResult]) -> (Size, F64)? {
+  claim (result is none) == every row in results { row.margin is none }
+  claim if result is some((member, factor)) {
+    member < results.size and results[member].margin is some(own) and identical(own.factor, factor)
+  }
+
+  // No member has less.
+  claim every row in results {
+    if row.margin is some(margin) { result is some((_, factor)) and not margin.factor < factor }
+  }
+
   var margins = List<(Size, F64)>()
   for member, row in results {
     if row.margin is some(margin) { margins.push((member, margin.factor)) }
@@ -203,11 +211,9 @@ fn directions(moving: MovingJoint) -> Str {
 }
 
 pub fn combined_answer(truss: Truss, solved: [Solved], idle_below: F64?) -> Text {
-  // It begins with the table of members, and ends with the verdict.
+  // It begins with the table of members, and ends with the verdict on them all, as they were found.
   claim result.starts_with(envelope_table(shown_envelopes(solved, idle_below)))
-  claim result.ends_with(
-    combined_conclusion(solved, shown_envelopes(solved, idle_below), idle_below)
-  )
+  claim result.ends_with(combined_conclusion(solved, envelopes(solved), none))
 
   members = shown_envelopes(solved, idle_below)
   [
