@@ -23,10 +23,11 @@
 11. The report on combinations never passes a truss that fails or folds under any of them, and shows
     every member exactly once, with the least margin that any gives it, unless it counts as idle.
 12. No load that I wrote is silently left out.
-13. `--idle-below` never changes a force, a movement, a refusal or a verdict. Without it, only a member
-    with no force is idle.
+13. `--idle-below` changes only the members' rows, and never a force. Without it, only a member with no
+    force is idle.
 14. Moving a whole truss changes neither its verdict nor the joints that a refusal names, so a mechanism
     is refused wherever on the map I draw it.
+15. A `HOLDS` line never gives more than the least margin that any member has.
 
 ## Other rules
 - A frame whose play a slack tie catches is solved, and the joints that have play are named. So a
@@ -57,10 +58,8 @@
   truss with no other free joint can't be solved accurately.
 - With `--idle-below FORCE`, a member also counts as idle if its force is below FORCE and it isn't
   overloaded. In the report on combinations, that has to be so under all of them. It gets a short row
-  with its largest force, and no `HOLDS` line counts it, even if its margin is the least. Within
-  rounding of FORCE, either will do. The other rules here mean by idle that it has no force at all.
-- With `--idle-below`, a `HOLDS` line with no margin to give reads `every member is idle`, even if
-  there's no load at all.
+  with its largest force. Within rounding of FORCE, either will do. The other rules here mean by idle
+  that it has no force at all.
 - FORCE can't be above 1e15, like any number in the file. It isn't a size, so it may be below 1e-9.
 - Loads on one joint that cancel but for rounding count as no load, whichever cases they come from.
   A member's weight is only taken as exact to a billionth, since its length is rounded too.

@@ -140,17 +140,16 @@ left-rafter   bar   pulling     2.185  108.12  yielding
 right-rafter  bar   pulling     1.446  163.41  yielding
 beam          bar   idle        1.173
 ...
-HOLDS: the least margin is 108.12, in left-rafter.
+HOLDS: the least margin is 1.15, in beam.
 ```
 
-Such a member keeps its force, but shows no margin. A `HOLDS` line gives the least margin among the
-others, or reads `HOLDS: every member is idle.` if none of them carries a force. So choose FORCE with
-care: this thin beam's margin is only 1.15. **An overloaded member never counts as idle,** however
-small its force. It keeps its full row, and the truss still fails.
+Such a member keeps its force, but shows no margin. Only the members' rows change, so every `HOLDS`
+line reads as it does without the option, even if it names a member that's shown as idle, as here.
+**An overloaded member never counts as idle,** however small its force. It keeps its full row, and the
+truss still fails.
 
 In the report on combinations, a member only counts as idle if it does under every combination. Its
-row then shows its largest force in any of them, and every `HOLDS` line leaves it out. With `--only`,
-just that combination's forces count.
+row then shows its largest force in any of them. With `--only`, just that combination's forces count.
 
 The truss is solved and judged just as it is without the option. So a tie that pulls a little still
 holds its joint, isn't listed as slack, and steadies the frame with all of its stiffness.
@@ -220,8 +219,8 @@ reaches a verdict, or that it never crashes.
   unsteady. The check itself is only tested.
 - So a truss never holds while a force that was found is past yielding or buckling by more than a
   trillionth. A force below a billionth of the largest is taken as none, so it isn't judged.
-- The last line starts with HOLDS or FAILS, as the verdict says. The rest of that line, including the
-  least margin, is only tested.
+- The last line starts with HOLDS or FAILS, as the verdict says. If any member has a margin, a HOLDS
+  line gives the least of them. The rest of that line, including the member's name, is only tested.
 - A refusal has one row for each joint that was found to move. That none was missed is only tested.
 - The report is all that goes to standard output. The exit code is 0, 1 or 3 as the verdict says, or 5
   if a write fails. With no verdict there's no report, and the code is 2 or 4. This leaves out
@@ -236,14 +235,15 @@ reaches a verdict, or that it never crashes.
   names. No combination gives it a lower margin, a larger pull or a larger push than the row shows.
   If any overloads it, the row says so.
 - The last line starts with HOLDS if the truss holds under every combination, and otherwise with
-  FAILS. The exit code agrees. Each combination's own HOLDS or FAILS line is only tested.
+  FAILS. The exit code agrees. A margin that it gives is the least that any member has under any of
+  them. Each combination's own HOLDS or FAILS line is only tested.
 
 **Proved,** for `--idle-below`, which is the one exception to those rules on rows:
 - A member is shown as idle, with no margin, if its force is below FORCE and it isn't overloaded. With
   combinations, that has to be so under each one in the report. No other row changes, so no overload
   is hidden.
 - Such a member keeps its own force. With combinations, none gives it a larger one than it shows.
-- FORCE can't change the verdict, the exit code or a refusal.
+- FORCE can't change the verdict, the last line, the exit code or a refusal.
 
 **Checked on every run.** It's proved that no answer is printed unless it has passed these checks.
 That they check what's said here is proved for the first, and only tested for the rest. They share
@@ -284,9 +284,9 @@ found to be a mechanism.
 - That each combination gets the forces and verdict that its loads would in a file of their own, that
   the supports balance those loads, and that `most pull` and `most push` are forces that do occur.
   These are compared with separate files for 500 bridges, and for generated ones.
-- That with `--idle-below`, each `HOLDS` line gives the least margin among the members that count, an
-  idle member's largest force is one that does occur, and the rest of the report stays the same. These
-  are compared with a model and a run without the option, for generated hangers under combinations.
+- That with `--idle-below`, an idle member's largest force is one that does occur, and every other
+  line stays the same, including each combination's `HOLDS` line and its least margin. These are
+  compared with a model and a run without the option, for generated hangers under combinations.
 - Reading the file, including its units, each shape's area and inertia, and the members' weight. So
   it's only tested that no load is left out: generated cases are compared with sums in whole numbers.
 - The rest of the printed text, such as the table of movements, the way that each free joint moves,

@@ -1,4 +1,4 @@
-// Counts members with next to no force as idle. This only changes how a report shows them, since it
+// Counts members with next to no force as idle. This only changes their rows in a report, since it
 // comes after the truss is solved and judged.
 import ./combined { Envelope, Solved, envelopes }
 import ./results { MemberResult }
@@ -74,14 +74,4 @@ pub fn shown_envelopes(solved: [Solved], idle_below: F64?) -> List<Envelope> {
 fn as_idle_envelope(found: Envelope) -> Envelope {
   force = if found.most_push > found.most_pull { -found.most_push } else { found.most_pull }
   Envelope { ..found, worst: as_idle(MemberResult { ..found.worst, force }) }
-}
-
-// Returns one combination's rows, without the members that are idle under all the combinations.
-pub fn counted_members(rows: [MemberResult], shown: [Envelope]) -> List<MemberResult> {
-  var counted = List<MemberResult>()
-  for member, row in rows {
-    if shown[member].worst.state != :idle { counted.push(row) }
-  }
-
-  counted
 }

@@ -3,7 +3,7 @@ import printf
 import unicode
 import ./check { Findings }
 import ./combined { Envelope, Refused, Solved, envelopes }
-import ./idle { counted_members, shown_envelopes, shown_members }
+import ./idle { shown_envelopes, shown_members }
 import ./results { MemberResult, Verdict }
 import ./solve { Mechanism, MovingJoint, Solution }
 import ./truss { Truss, Vector }
@@ -28,13 +28,12 @@ pub spec fn shows(cells: [Text], row: MemberResult) -> Bool {
 pub fn answer(truss: Truss, findings: Findings, idle_below: F64?) -> Text {
   // It begins with the table of members, and ends with the verdict on them all, as they were found.
   claim result.starts_with(member_table(shown_members(findings.members, idle_below)))
-  claim result.ends_with(conclusion(findings.members, findings.verdict, none))
+  claim result.ends_with(conclusion(findings.members, findings.verdict))
 
-  members = shown_members(findings.members, idle_below)
   [
-    member_table(members),
+    member_table(shown_members(findings.members, idle_below)),
     movement_table(truss, findings.solution.response.movements),
-    slack_notes(truss, findings.solution) + conclusion(members, findings.verdict, idle_below),
+    slack_notes(truss, findings.solution) + conclusion(findings.members, findings.verdict),
   ].join("\n")
 }
 
@@ -52,11 +51,17 @@ fn slack_notes(truss: Truss, solution: Solution) -> Text {
   notes
 }
 
-fn conclusion(results: [MemberResult], verdict: Verdict, idle_below: F64?) -> Text {
+// Only the claims use this, so that a slip in the wording below doesn't change them too.
+fn holds_by(factor: F64) -> Text { "HOLDS: the least margin is {factor_text(factor)}, in " }
+
+fn conclusion(results: [MemberResult], verdict: Verdict) -> Text {
   claim result.starts_with(if verdict is :holds { "HOLDS: " } else { "FAILS: " })
+  claim if verdict is :holds and weakest(results) is some((_, factor)) {
+    result.starts_with(holds_by(factor))
+  }
 
   match verdict {
-    :holds => "HOLDS: {least_margin(results, idle_below)}.\n"
+    :holds => "HOLDS: {least_margin(results)}.\n"
     :unsteady =>
       "FAILS: the frame as a whole may snap through or buckle, so these figures can't be trusted.\n"
     :overloaded(members) => "FAILS: overloaded members: {names(members)}.\n"
@@ -66,11 +71,8 @@ fn conclusion(results: [MemberResult], verdict: Verdict, idle_below: F64?) -> Te
   }
 }
 
-fn least_margin(results: [MemberResult], idle_below: F64?) -> Text {
-  (member, factor) = weakest(results) else {
-    return if idle_below is none { "no member carries a force" } else { "every member is idle" }
-  }
-
+fn least_margin(results: [MemberResult]) -> Text {
+  (member, factor) = weakest(results) else return "no member carries a force"
   "the least margin is {factor_text(factor)}, in {names([results[member].member.name])}"
 }
 
@@ -88,6 +90,12 @@ fn weakest(results: [MemberResult]) -> (Size, F64)? {
 
   var margins = List<(Size, F64)>()
   for member, row in results {
+    invariant every at in 0..member {
+      if results[at].margin is some(margin) {
+        any pair in margins { identical(pair.1, margin.factor) }
+      }
+    }
+
     if row.margin is some(margin) { margins.push((member, margin.factor)) }
   }
 
@@ -213,14 +221,13 @@ fn directions(moving: MovingJoint) -> Str {
 pub fn combined_answer(truss: Truss, solved: [Solved], idle_below: F64?) -> Text {
   // It begins with the table of members, and ends with the verdict on them all, as they were found.
   claim result.starts_with(envelope_table(shown_envelopes(solved, idle_below)))
-  claim result.ends_with(combined_conclusion(solved, envelopes(solved), none))
+  claim result.ends_with(combined_conclusion(solved))
 
-  members = shown_envelopes(solved, idle_below)
   [
-    envelope_table(members),
+    envelope_table(shown_envelopes(solved, idle_below)),
     support_table(truss, solved),
-    solved.map(one => summary(truss, one, members, idle_below)).join(""),
-    combined_conclusion(solved, members, idle_below),
+    solved.map(one => summary(truss, one)).join(""),
+    combined_conclusion(solved),
   ].join("\n")
 }
 
@@ -273,11 +280,11 @@ fn support_table(truss: Truss, solved: [Solved]) -> Text {
   unicode.format_table(rows, [:left, :left, :right, :right])
 }
 
-fn summary(truss: Truss, solved: Solved, members: [Envelope], idle_below: F64?) -> Text {
+fn summary(truss: Truss, solved: Solved) -> Text {
   findings = solved.findings
   lines = furthest_movement(truss, findings.solution.response.movements)
     + slack_notes(truss, findings.solution)
-    + conclusion(counted_members(findings.members, members), findings.verdict, idle_below)
+    + conclusion(findings.members, findings.verdict)
   heading_for(solved.name) + lines.lines().map(line => "  {line}\n").join("")
 }
 
@@ -289,18 +296,24 @@ fn furthest_movement(truss: Truss, movements: [Vector]) -> Text {
   "It moves most at {names([truss.joints[joint].name])}, by {distance} mm.\n"
 }
 
-fn combined_conclusion(solved: [Solved], members: [Envelope], idle_below: F64?) -> Text {
+fn combined_conclusion(solved: [Solved]) -> Text {
   claim result.starts_with(
     if solved.all(one => one.findings.verdict is :holds) { "HOLDS: " } else { "FAILS: " }
   )
+
+  claim if solved.all(one => one.findings.verdict is :holds)
+      and weakest(envelopes(solved).map(one => one.worst)) is some((_, factor)) {
+    result.starts_with(holds_by(factor))
+  }
 
   failing: List<Text> =
     solved.filter_map(one => if one.findings.verdict is :holds { none } else { one.name })
   if not failing.is_empty() { return "FAILS: under {names(failing)}.\n" }
 
+  members = envelopes(solved)
   worst = members.map(one => one.worst)
   under = weakest(worst).map(((member, _)) => ", under {names([members[member].under])}") else ""
-  "HOLDS: {least_margin(worst, idle_below)}{under}.\n"
+  "HOLDS: {least_margin(worst)}{under}.\n"
 }
 
 pub fn combined_refusal(truss: Truss, refusals: [Refused]) -> Text {

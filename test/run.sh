@@ -39,7 +39,7 @@ expect_text out 'beam          bar   pulling     9.873   10.76  yielding'
 
 expect_exit 0 "$PROGRAM" --only gale --idle-below 1.2 "$examples/all_weather_roof.truss"
 expect_text out 'beam          bar   idle        1.173'
-expect_text out 'HOLDS: the least margin is 108.12, in left-rafter.'
+expect_text out 'HOLDS: the least margin is 1.15, in beam.'
 
 sed 's/^bar beam/tie beam/' "$examples/all_weather_roof.truss" > in
 expect_exit 3 "$PROGRAM" in
