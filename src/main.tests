@@ -1370,6 +1370,43 @@ test "any other FORCE exits with 2, and the error names the option" with scenari
   })
 }
 
+test "an option that's given twice exits with 2, even with the same value" with scenarios {
+  // This roof folds in the gale.
+  input = """
+    material pine 11 21
+    material steel 210 235
+    section timber pine rect 75 150
+    section rod steel rod 24
+    joint left 0 0
+    joint right 5 0
+    joint ridge 2.5 1.8
+    support left pin
+    support right roller
+    bar left-rafter left ridge timber
+    bar right-rafter ridge right timber
+    tie beam left right rod
+    weight pine 420 dead
+    weight steel 7850 dead
+    load ridge 0 -1.5 dead
+    load ridge 0 -8 snow
+    load ridge 0.4 2.4 wind
+    combination winter 1.35 dead 1.5 snow
+    combination gale 0.9 dead 1.5 wind
+    """
+  (arguments, option) = each(
+    ("--only gale --only winter", "--only"),
+    ("--only=winter --idle-below 1 - --only winter", "--only"),
+    ("--idle-below 1 --idle-below 2", "--idle-below"),
+    ("--idle-below 1 --only winter --idle-below=1", "--idle-below"),
+    ("--idle-below abc --idle-below 1", "--idle-below"),
+  )
+  with_tool(() => {
+    run = run_command(arguments, input: input)
+    expect run.exit_code == 2 and run.stdout == ""
+    expect run.stderr.contains("{option} was given twice")
+  })
+}
+
 test "the help describes --idle-below" with scenarios {
   with_tool(() => {
     expect run_command("--help").stdout.contains("--idle-below FORCE  show a member as idle if ")
