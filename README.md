@@ -127,6 +127,8 @@ nothing is printed, and the error names it.
 
     tmp/truss --only gale examples/all_weather_roof.truss
 
+Giving `--only` or `--idle-below` more than once is a mistake, even with the same value.
+
 ## Members with next to no force
 Once members have weight, hardly any carries no force at all. `--idle-below FORCE` counts a member as
 idle if it pulls or pushes with less than FORCE, in kN. That's a number above zero, written as in the

@@ -53,7 +53,7 @@ fn main() -> u8 {
   claim after cli.read<Options>(_, _, _, _, _) returned _ { check_file called }
   claim every check_file(_) returned code { result == code }
 
-  options = cli.read<Options>("truss") catch e { return cli.report(e) }
+  options = cli.read<Options>("truss", reject_repeats: true) catch e { return cli.report(e) }
   check_file(options)
 }
 
