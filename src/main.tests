@@ -1188,6 +1188,15 @@ const stayed_post = """
 
   """
 
+test "a load isn't lost in a comment after a line separator" with scenarios {
+  stderr = "truss: line 11: U+2028 (line separator) can pass for the end of a line, so it isn't "
+    + "allowed, even in a comment\n"
+  with_tool(() => {
+    expect run_command("", input: stayed_post + "load B 0.02 -4 # light\u{2028}load B 0 -80\n")
+      == CommandResult { exit_code: 2, stderr }
+  })
+}
+
 test "the least margin may be in a member that's shown as idle" with scenarios {
   light = """
     member  kind  state    force kN  margin  against
