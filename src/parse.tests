@@ -47,6 +47,36 @@ test "any mix of line endings gives the same truss and line numbers" (endings: [
   expect read_truss(text + "joint") fails Mistake { line: 12, .. }
 }
 
+// Besides LF and CR, these are all that Unicode says must break a line.
+const other_breaks = [0x0b, 0x0c, 0x85, 0x2028, 0x2029]
+
+test "a comment only runs on past a character that can't break a line" {
+  for code in 0..0x3000 {
+    character = Char.of(u32(code)) else panic("these are all characters")
+    text = "{sample}\n# snow{character}load B 0 -100"
+    if other_breaks.has(code) {
+      expect read_truss(text) fails Mistake { line: 12, .. }
+    } else {
+      expect read_truss(text).joints[1].load.y
+        == if character is '\n' | '\r' { -105.0 } else { -5.0 }
+    }
+  }
+}
+
+test "any other line break is a mistake wherever it is, and is named with its line" {
+  (code, ending) = (each(other_breaks), each(Ending.all))
+  character = Char.of(u32(code)) else panic("these are all characters")
+  at = each(0..=sample.size)
+  text = "{sample[..at]}{character}{sample[at..]}\n\u{2028}".replace("\n", ending.text)
+  _ = read_truss(text) catch mistake {
+    expect mistake.line == 1 + sample[..at].count("\n")
+    expect mistake.message.starts_with("U+{code.hex(4).upper_ascii()} ")
+    return
+  }
+
+  panic("the file should be refused")
+}
+
 type Newtons = Int where -1_000_000 <= it <= 1_000_000
 
 test "a joint's loads add up as they do on paper" (parts: List<Newtons>) {
