@@ -81,7 +81,7 @@
 - Only the first mistake in a file is reported, and statements are checked by kind, in the order of
   README.md's table. In a file with combinations, a case that none uses comes after those, and is
   reported at the first line that names it. In a file with none, naming any case is a mistake.
-- A line ends with LF, CR LF or a lone CR.
+  A character that can pass for the end of a line comes before them all.
 - Names are case-sensitive, and have no spaces or `#`. Bars and ties share one set of names. A case
   and a combination may have the same name.
 - A joint has at most one support, and a file needs at least one member. Two joints may be in the same

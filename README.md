@@ -41,6 +41,8 @@ Ties that go slack as it moves: CE.
 
 ## The file
 Write one statement on each line, in any order. `#` starts a comment. x is to the right, and y is up.
+A line ends with LF, CR LF or a lone CR. A vertical tab, a form feed, U+0085, U+2028 or U+2029 is a
+mistake anywhere, even in a comment, since some editors show it as a new line.
 
 | Statement | Meaning |
 |-|-|

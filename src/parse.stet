@@ -244,6 +244,26 @@ fn Draft.add_member(edit self, statement: Statement, kind: Kind) {
   @truss.members.push(member)
 }
 
+// Some editors start a new line at these, and others don't, so a load could hide in a comment.
+table doubtful_break(character: Char) -> Str? {
+  '\u{b}'    => "U+000B (vertical tab)"
+  '\u{c}'    => "U+000C (form feed)"
+  '\u{85}'   => "U+0085 (next line)"
+  '\u{2028}' => "U+2028 (line separator)"
+  '\u{2029}' => "U+2029 (paragraph separator)"
+  else       => none
+}
+
+fn check_breaks(text: Str) {
+  var line = 1
+  for character in text.chars {
+    if character == '\n' { line += 1 }
+    name = doubtful_break(character) else continue
+    message = "{name} can pass for the end of a line, so it isn't allowed, even in a comment"
+    fail Mistake { line, message }
+  }
+}
+
 fn statements(text: Str) -> List<Statement> {
   var found = List<Statement>()
   for index, content in text.lines() {
@@ -264,6 +284,7 @@ fn statements(text: Str) -> List<Statement> {
 pub fn read_design(input: [u8]) -> Design {
   text = input.utf8() else fail Mistake { line: none, message: "the file isn't UTF-8 text" }
   plain = text.trim_prefix("\u{feff}").replace("\r\n", "\n").replace("\r", "\n")
+  check_breaks(plain)
 
   // Bars and ties sort as one kind, so that members keep the order that they have in the file.
   var in_order = statements(plain)
