@@ -1,9 +1,7 @@
 # Notes
 
 ## Open questions
-- Should `--idle-below` cover a member that's overloaded? The ticket counts every member below FORCE
-  as idle, but a thin one can yield or buckle under less, and an idle row would pass it as safe,
-  against rule 6. So for now it never counts as idle. It keeps its full row, and the truss fails.
+None.
 
 ## Rules that must always hold
 1. A truss that can move without stretching a member is refused, gets no forces, and I'm told which
@@ -13,7 +11,8 @@
 3. A tie is never reported as pushing.
 4. Every member appears exactly once in the results, marked as pulling, pushing or idle.
 5. The forces balance my loads at every joint, and agree with how far each member stretches.
-6. A member that would yield or buckle is never passed as safe.
+6. A member that would yield or buckle is never passed as safe, and never counts as idle. A force
+   below a billionth of the largest isn't judged.
 7. A mistake in my file is pointed out, and never guessed at.
 8. A frame with up to ten idle ties is never passed unless it's steady, however small a part of the
    truss is at fault. With more, it at least fails if it's unsteady with each at half, both ways.
@@ -38,12 +37,13 @@
   like any other, so it still has to be steady. Drawn exactly in line, it's refused.
 - There's no limit on stretch. A soft member can be shown squashed by more than its own length.
 - A refusal needn't single out the tie that starts a collapse. It may also list sound ties that could
-  go slack once the truss is falling.
+  go slack once the truss is falling, and leave out one that a named joint needs to slacken.
 - A tie that's idle can't brace against a movement that would shorten it. So a panel with one
   diagonal tie and no shear is refused, while any shear that pulls the tie lets it stand.
-- A refusal names every joint that's free, apart from a part that its own loads hold taut and that
-  only a collapse elsewhere would drag along. Where a truss can collapse in several ways, the order
-  of the file can change whether such a part is named, and which ties are listed as going slack.
+- A refusal names every joint that's free. It may or may not name a part that its own loads hold taut,
+  even one that isn't joined to the part that collapses. Where a truss can collapse in several ways,
+  the order of the file can change whether such a part is named, and which ties are listed as going
+  slack.
 - A movement that stretches the members by less than about a hundred-millionth of its own size is
   free. So joints that are in line but for rounding count as in line, and a girder that's some 20,000
   times as long as it's deep counts as a mechanism. A slack tie only catches a movement that stretches
@@ -51,8 +51,7 @@
   most.
 - Where slight kinks or very thin members upset the search, only a movement that's plainly free, as
   README.md defines it, is sure to be found. One that's less free than that can be missed, so the
-  truss can't be solved accurately, or is refused without that joint. Such a truss's refusal may also
-  name a part that only a collapse would drag along.
+  truss can't be solved accurately, or is refused without that joint.
 - A force below a billionth of the largest one counts as none, and its member is idle. If that would
   free a joint that's held taut by over a millionth of all the loads, the joint isn't named, and a
   truss with no other free joint can't be solved accurately.
@@ -65,8 +64,8 @@
   A member's weight is only taken as exact to a billionth, since its length is rounded too.
 - A case counts as used even if its only factor is zero. A weight for a material that no member is
   made of adds nothing, but its case exists.
-- Of equal margins, the last line of the report on combinations names the first member, and then that
-  member's first combination. If nothing moves, the first joint is said to move most.
+- Of margins that are equal but for rounding, any may be named, whether of members or combinations. If
+  nothing moves, the first joint is said to move most.
 - If several combinations can't be solved accurately, the error names them all.
 - A truss moves too far if any member turns by more than 0.05 radians, about 3°. It still gets its
   figures, but it fails.

@@ -39,6 +39,9 @@ F      sideways and vertically
 Ties that go slack as it moves: CE.
 ```
 
+A refusal may also name a part that its loads hold taut, even one that isn't joined to the part that
+collapses, and its list of slack ties may be incomplete.
+
 ## The file
 Write one statement on each line, in any order. `#` starts a comment. x is to the right, and y is up.
 A line ends with LF, CR LF or a lone CR. A vertical tab, a form feed, U+0085, U+2028 or U+2029 is a
@@ -204,8 +207,9 @@ it has elsewhere. A joint that's only held by a slight kink may still go unnamed
 
 A cross-tied girder of 25,000 members usually takes about a second. Wide meshes are slower: a
 cross-tied wall of 30 by 30 panels takes 2 to 20 s, and 50 by 50 up to 4 minutes. A truss that folds
-or has play in 1,000 separate places takes up to 15 s, and in several thousand, minutes. Each
-combination takes about as long as a run of its own, and adds some 4 MB of memory for that girder.
+or has play in 1,000 separate places takes up to 15 s, and in several thousand, minutes. A fan of
+several hundred stays can take over a minute to refuse. Each combination takes about as long as a run
+of its own, and adds some 4 MB of memory for that girder.
 
 ## How sure it is
 The proofs start from the truss as it was read and the forces that the solver found, and stop at what
