@@ -78,9 +78,7 @@ pub fn Factor.solve(self, take values: List<F64>) -> List<F64> {
 }
 
 // Returns a number of R, which is zero outside its band.
-pub fn Factor.entry(self, row: Size, column: Size) -> F64 {
-  @rows.get(row)?.get(column - row) else 0.0
-}
+pub fn Factor.entry(self, row: Size, column: Size) -> F64 { @rows[row].get(column - row) else 0.0 }
 
 // Returns the triangle for AᵀA - BᵀB, where this is A's factor and `other` is B's. There's only one
 // if |Ax| is more than |Bx| for every x but zero.

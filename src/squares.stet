@@ -6,7 +6,6 @@
 // can count both ways, since the slack that makes the sum least just cancels a negative reading.
 // Each choice of slacks has one motion that makes the sum least, so only the slacks have to be
 // searched, however many columns there are.
-import arrays
 import math
 import ./band { Factor, Gauge, add, read }
 
@@ -22,6 +21,7 @@ pub data Squares {
 
 // A number for each one-way gauge, and then zeros.
 type Parts = [F64; most_one_way]
+const zeros: Parts = [0.0; most_one_way]
 
 // A choice of slacks, with its motion. Its sum is the squares in `added` less those in
 // `subtracted`. They're kept apart, so that a slight resistance isn't rounded away beside a firm
@@ -54,10 +54,15 @@ fn Squares.unit_trials(self, without_slack: Factor) -> List<Trial> {
     added.add_row(0, with_slack)
   }
 
-  List.filled_by(count, at => Trial {
-    slacks: arrays.filled_by(other => if other == at { 1.0 } else { 0.0 }),
-    added: arrays.filled_by(row => added.entry(row, at)),
-    subtracted: arrays.filled_by(row => subtracted.entry(row, at)),
+  List.filled_by(count, at => {
+    var trial = Trial { slacks: zeros, added: zeros, subtracted: zeros }
+    trial.slacks[at] = 1.0
+    for row in 0..=at {
+      trial.added[row] = added.entry(row, at)
+      trial.subtracted[row] = subtracted.entry(row, at)
+    }
+
+    trial
   })
 }
 
@@ -88,14 +93,12 @@ fn Trial.dot(self, other: Trial) -> F64 {
   math.dot(@added, other.added) - math.dot(@subtracted, other.subtracted)
 }
 
-fn Trial.less(self, other: Trial, share: F64) -> Trial {
-  Trial {
-    slacks: less(@slacks, other.slacks, share),
-    added: less(@added, other.added, share),
-    subtracted: less(@subtracted, other.subtracted, share),
+fn Trial.less(take self, other: Trial, share: F64) -> Trial {
+  for at in 0..most_one_way {
+    @slacks[at] -= share * other.slacks[at]
+    @added[at] -= share * other.added[at]
+    @subtracted[at] -= share * other.subtracted[at]
   }
-}
 
-fn less(parts: Parts, others: Parts, share: F64) -> Parts {
-  arrays.filled_by(at => parts[at] - share * others[at])
+  self
 }
