@@ -180,9 +180,9 @@ that isn't steady keeps its figures, but fails.
 An idle tie, which is one with no force, resists one way only. It counts with all its E*A in a movement
 that stretches it, and with none in one that shortens it. The rule has two limits:
 - **A tie that pulls, however little, counts both ways,** though a small lean could slacken it.
-- **With more than ten idle ties in the file, a frame that isn't steady can still hold.** Each of them
-  then counts both ways, with half its E*A. That never fails a steady frame, but it can miss a collapse
-  that slackens a stout tie.
+- **With more than ten idle ties, a frame that isn't steady can still get HOLDS.** That's ten in the
+  whole truss, under one set of loads. Each of them then counts both ways, with half its E*A. That never
+  fails a steady frame, but it can miss a collapse that slackens a stout tie.
 
 So if a frame relies on such ties, see that they brace it firmly in both directions.
 
@@ -214,8 +214,8 @@ of its own, and adds some 4 MB of memory for that girder.
 ## How sure it is
 The proofs start from the truss as it was read and the forces that the solver found, and stop at what
 goes in each cell of a table. Reading the input, working out each member's length and direction,
-writing out the numbers and lining up the columns are only tested. The forces are checked on every run, as below. It isn't proved that the tool always
-reaches a verdict, or that it never crashes.
+writing out the numbers and lining up the columns are only tested. The forces are checked on every run,
+as below. It isn't proved that the tool always reaches a verdict, or that it never crashes.
 
 **Proved,** for one set of loads:
 - The report begins with one row for each member, in order, with its own name, kind, force and margin.
