@@ -1,6 +1,6 @@
 import ./balance { is_sound }
 import ./frame { Frame }
-import ./samples { panel, sketch }
+import ./samples { crossed, panel, sketch }
 import ./truss { Response }
 
 // Offers this prestress, with the best forces for the probe that the solver can find.
@@ -9,7 +9,6 @@ fn passes(truss: Truss, forces: [F64], prestress: [F64]) -> Bool {
   is_braced(truss, forces, Bracing { prestress, probe_forces })
 }
 
-const crossed = panel + "tie AC A C s; tie BD B D s;"
 const idle: [F64; 5] = [0.0; 5]
 
 test "a mechanism that the loads don't drive is sound, but isn't braced" {

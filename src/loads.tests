@@ -1,4 +1,4 @@
-import ./samples { sketch, sketch_design }
+import ./samples { Centimeters, sketch, sketch_design }
 
 test "each member of a weighed material puts half its weight on each end" {
   // `twin` has the same figures as steel, but no weight. Each meter of `s` weighs 39.24 N.
@@ -10,8 +10,6 @@ test "each member of a weighed material puts half its weight on each end" {
   expect truss.joints.map(joint => joint.load.x) == [0.0, 1.0, 0.0, 0.0]
   expect truss.joints.map(joint => joint.load.y.round_to(12)) == [-0.0981, -2.25506, -0.15696, 0.0]
 }
-
-type Centimeters = Int where 1 <= it <= 1000
 
 test "a load that lifts just a member's weight leaves no load" (length: Centimeters, start: u16) {
   // Each centimeter puts 196,200 nN on each end.

@@ -1,24 +1,11 @@
-// These tests run the real main on a simulated machine.
+// These tests run the real main on a simulated machine. Those here are about its command line,
+// input and output, and command/ has a file for each other subject.
 import decimal
 import server/scenarios { CommandResult, run_command, start_command }
+import ./command/files { arch, gable, guyed_post, stayed_post, unsteady }
 
-// A 3-4-5 gable, small enough to work out by hand.
-const gable = """
-  material steel 200 250
-  section tube steel custom 500 200000
-  joint A 0 0
-  joint B 8 0
-  joint C 4 3
-  support A pin
-  support B roller
-  load C 0 -12
-  bar left A C tube
-  bar right C B tube
-  bar base A B tube
-
-  """
-
-fn with_tool(scene: fn()) {
+// The machine starts with one file, named gable.
+pub fn with_tool(scene: fn()) {
   scenarios.run(main, autostart: false, files: [("gable", gable)], scene)
 }
 
@@ -82,22 +69,6 @@ test "a truss holds just under a turn of 0.05 radians, and fails just over it" w
     expect over.stdout.contains("\nhanger  tie   pulling    10.001    9.99  yielding\n")
   })
 }
-
-const unsteady =
-  "FAILS: the frame as a whole may snap through or buckle, so these figures can't be trusted.\n"
-
-const arch = """
-  material steel 210 235
-  section s steel tube 60 4
-  joint A 0 0
-  joint B 2 0
-  joint C 1 0.02
-  support A pin
-  support B pin
-  bar AC A C s
-  bar CB C B s
-
-  """
 
 test "a shallow arch fails under a load that it could hang from" with scenarios {
   pushed = """
@@ -220,24 +191,6 @@ test "a roof that would snap through fails, and an overload is reported ahead of
       == CommandResult { exit_code: 1, stdout: overloaded }
   })
 }
-
-const guyed_post = """
-  material steel 210 235
-  material rope 2 100
-  section s steel tube 60 4
-  section guy rope rod 10
-  joint F 0 0
-  joint T 0 4
-  joint A -3 0
-  joint B 3 0
-  support F pin
-  support A pin
-  support B pin
-  bar post F T s
-  tie left A T guy
-  tie right B T guy
-
-  """
 
 test "of two idle guys, only the one that a lean stretches steadies a post" with scenarios {
   under = """
@@ -1172,21 +1125,6 @@ test "--idle-below gives a short row to a tie that pulls a little, and it isn't 
     expect run_command("--idle-below 0.5 roof.truss") == CommandResult { stdout }
   })
 }
-
-// The stay buckles under 0.084 kN.
-const stayed_post = """
-  material steel 210 235
-  section post steel tube 60 4
-  section stay steel rod 12
-  joint A 0 0
-  joint B 0 3
-  joint C 4 0
-  support A pin
-  support C pin
-  bar post A B post
-  bar stay B C stay
-
-  """
 
 test "a load isn't lost in a comment after a line separator" with scenarios {
   stderr = "truss: line 11: U+2028 (line separator) can pass for the end of a line, so it isn't "

@@ -1,5 +1,5 @@
 import vectors { vec2 }
-import ./samples { sketch }
+import ./samples { Centimeters, sketch }
 
 // It yields at 125 kN, and buckles at 394.8 kN divided by the square of its length.
 fn strut(length: F64, force: F64) -> MemberResult {
@@ -22,7 +22,6 @@ test "an idle member has no margin, and isn't overloaded" {
   expect row.state == :idle and row.margin is none and not row.is_overloaded()
 }
 
-type Centimeters = Int where 1 <= it <= 1000
 type Kilonewtons = Int where -300 <= it <= 300
 
 test "a member is overloaded just when its stress is past yield or Euler's stress" (

@@ -3,6 +3,8 @@ import ./loads { Design }
 import ./parse
 import ./truss { Truss }
 
+pub type Centimeters = Int where 1 <= it <= 1000
+
 pub fn read_truss(input: [u8]) -> Truss { parse.read_design(input).truss }
 
 // Reads statements that are separated by semicolons. Section `s` has EA = 100,000 kN, and yields at
@@ -21,6 +23,9 @@ pub const panel = """
   bar AD A D s; bar BC B C s; bar DC D C s
 
   """
+
+// The panel with a tie on each diagonal.
+pub const crossed = panel + "tie AC A C s; tie BD B D s;"
 
 // A girder of square panels on a pin and a roller, with 1 kN on each bottom joint. `web` returns a
 // panel's diagonals.

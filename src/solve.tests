@@ -1,5 +1,5 @@
 import random
-import ./samples { girder, panel, read_truss, rising, sketch }
+import ./samples { crossed, girder, panel, read_truss, rising, sketch }
 
 // Names each joint that moves, with its directions, or returns none if the truss stands.
 fn moving(truss: Truss) -> Text? {
@@ -77,8 +77,6 @@ test "a long girder's chord carries the bending moment" {
   expect truss.members.find_where(member => member.name == "bottom499") is some(middle)
     and forces(truss)[middle] == 1000.0 * 1000.0 / 8.0
 }
-
-const crossed = panel + "tie AC A C s; tie BD B D s;"
 
 test "of two crossed ties, the one that would push drops out" {
   expect forces(sketch(crossed + "load D 8 0")) == [0.0, -6.0, -8.0, 10.0, 0.0]
