@@ -3,6 +3,7 @@
 import decimal
 import server/scenarios { CommandResult, run_command, start_command }
 import ./command/files { arch, gable, stayed_post, unsteady }
+import ./command/hangers as model { squeezed_lines }
 
 // The machine starts with one file, named gable.
 pub fn with_tool(scene: fn()) {
@@ -342,9 +343,6 @@ test "a member that's loaded exactly to its strength holds, and one a hair past 
   })
 }
 
-// A hanger is a member from a pin down to a joint that slides vertically, with its own load in kN.
-type Kilonewtons = Int where -150 <= it <= 150
-
 table NameStart  | text: Str {
   plain          | "m"
   wide           | "梁"
@@ -352,33 +350,26 @@ table NameStart  | text: Str {
   long           | "a-name-that-is-far-wider-than-its-heading"
 }
 
+type Kilonewtons = Int where -150 <= it <= 150
 data Hanger { name_start: NameStart, is_tie: Bool, pull: Kilonewtons }
 type Hangers = List<Hanger> where 1 <= it.size <= 6
 
 test "each member has one printed row, and the exit code agrees" (hangers: Hangers) with scenarios {
-  // A member yields at 125 kN, and buckles at 98.7 kN.
-  var input = "material steel 200 250\nsection s steel custom 500 200000\n"
+  var input: Text = model.sections
   var member_rows = List<Text>(), joint_rows = List<Text>(), is_overloaded = false
   for at, hanger in hangers {
     name = "{hanger.name_start.text}{at}"
     kind = if hanger.is_tie { "tie" } else { "bar" }
-    input += "joint top{at} {at} 2\nsupport top{at} pin\n{kind} {name} top{at} end{at} s\n"
-      + "joint end{at} {at} 0\nsupport end{at} wall-roller\nload end{at} 0 {-hanger.pull}\n"
-
     pull = hanger.pull
+    input += model.statements(at, name, kind) + model.load(at, pull)
     if hanger.is_tie and pull <= 0 { joint_rows.push("end{at} vertically") }
-    if pull == 0 {
+    hundredths = model.margin(pull) else {
       member_rows.push("{name} {kind} idle 0.000")
       continue
     }
 
-    (state, hundredths, against) = if pull > 0 {
-      ("pulling", 12500 / pull, "yielding")
-    } else {
-      ("pushing", 9869 / -pull, "buckling")
-    }
-
-    margin = "{hundredths / 100}.{(hundredths % 100).zero_pad(2)}"
+    (state, against) = if pull > 0 { ("pulling", "yielding") } else { ("pushing", "buckling") }
+    margin = model.margin_text(hundredths)
     mark = if hundredths < 100 { " OVERLOADED" } else { "" }
     member_rows.push("{name} {kind} {state} {pull.abs()}.000 {margin} {against}{mark}")
     is_overloaded = is_overloaded or hundredths < 100
@@ -386,9 +377,7 @@ test "each member has one printed row, and the exit code agrees" (hangers: Hange
 
   with_tool(() => {
     run = run_command("", input: input)
-    parts = run.stdout.split_text("\n\n")
-      .map(part => part.lines().map(line => line.words().list().join(" ")))
-
+    parts = run.stdout.split_text("\n\n").map(part => squeezed_lines(part))
     expect parts.size == 3 and run.stderr == ""
     if not joint_rows.is_empty() {
       expect run.exit_code == 3 and parts[0][0].starts_with("REFUSED: ")
@@ -745,18 +734,11 @@ test "a member that one combination overloads counts in full under them all" wit
   })
 }
 
-// A hanger carries these forces under three combinations. A slender one buckles at 9.87 kN.
+// A hanger carries these forces under three combinations.
 data VariedHanger { is_slender: Bool, pulls: [Pull; 3] }
 type Pull = Int where -14 <= it <= 14
 type VariedHangers = List<VariedHanger> where 1 <= it.size <= 4
 type WholeForce = Int where 0 <= it <= 14
-
-// A slow model, in whole numbers. The margin is in hundredths.
-fn VariedHanger.margin(self, under: Int) -> Int? {
-  pull = @pulls[under]
-  if pull == 0 { return none }
-  if pull > 0 { 12500 / pull } else if @is_slender { 986 / -pull } else { 9869 / -pull }
-}
 
 fn VariedHanger.largest(self) -> Int { @pulls.map(pull => pull.abs()).max() else 0 }
 
@@ -765,27 +747,22 @@ fn VariedHanger.is_idle(self, up_to: Int) -> Bool {
 }
 
 fn expected_holds(hangers: [VariedHanger], combinations: [Int]) -> Text {
-  margins = hangers.flat_map(hanger => combinations.filter_map(under => hanger.margin(under)))
+  margins = hangers.flat_map(
+    hanger => combinations.filter_map(under => model.margin(hanger.pulls[under], hanger.is_slender))
+  )
   least = margins.min() else return "HOLDS: no member carries a force."
-  "HOLDS: the least margin is {least / 100}.{(least % 100).zero_pad(2)}, in "
-}
-
-fn squeezed_lines(text: Str) -> List<Text> {
-  text.lines().map(line => line.words().list().join(" "))
+  "HOLDS: the least margin is {model.margin_text(least)}, in "
 }
 
 test "--idle-below changes just the idle members' rows, and each HOLDS line has the least margin" (
   hangers: VariedHangers,
   up_to: WholeForce,
 ) with scenarios {
-  var input = "material steel 200 250\nsection s steel custom 500 200000\n"
-    + "section slender steel custom 500 20000\n"
+  var input: Text = model.sections
   for under in 0..3 { input += "combination c{under} 1 case{under}\n" }
   for at, hanger in hangers {
-    input += "joint top{at} {at} 2\nsupport top{at} pin\njoint end{at} {at} 0\n"
-      + "support end{at} wall-roller\n"
-      + "bar m{at} top{at} end{at} {if hanger.is_slender { "slender" } else { "s" }}\n"
-    for under, pull in hanger.pulls { input += "load end{at} 0 {-pull} case{under}\n" }
+    input += model.statements(at, "m{at}", is_slender: hanger.is_slender)
+    for under, pull in hanger.pulls { input += model.load(at, pull, "case{under}") }
   }
 
   with_tool(() => {
