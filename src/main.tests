@@ -27,12 +27,49 @@ test "input that can't be used exits with 2" with scenarios {
   })
 }
 
+test "a mistake in a joint is reported ahead of those in earlier loads and bars" with scenarios {
+  input = """
+    material steel 200 250
+    section s steel custom 500 200000
+    bar AB A Z s
+    load Y 0 -1
+    joint A 0 0
+    joint B 1,5 0
+    """
+  stderr = "truss: line 6: `1,5` isn't a number\n"
+  with_tool(() => {
+    expect run_command("", input: input) == CommandResult { exit_code: 2, stderr }
+  })
+}
+
 test "a load isn't lost in a comment after a line separator" with scenarios {
   stderr = "truss: line 11: U+2028 (line separator) can pass for the end of a line, so it isn't "
     + "allowed, even in a comment\n"
   with_tool(() => {
     expect run_command("", input: stayed_post + "load B 0.02 -4 # light\u{2028}load B 0 -80\n")
       == CommandResult { exit_code: 2, stderr }
+  })
+}
+
+test "reads a file with a byte order mark, and a load after a lone carriage return" with scenarios {
+  input = "\u{feff}material steel 200 250\r\nsection s steel custom 500 200000\r\n"
+    + "joint A -3 4\r\njoint B 4 3\r\njoint C 0 0\r\nsupport A pin\r\nsupport B pin\r\n"
+    + "tie a A C s\r\ntie b B C s\r\nload C 0 -20 # the sign\rload C 0 -30\r\n"
+  stdout = """
+    member  kind  state    force kN  margin  against
+    a       tie   pulling    40.000    3.12  yielding
+    b       tie   pulling    30.000    4.16  yielding
+
+    joint  right mm   up mm
+    A         0.000   0.000
+    B         0.000   0.000
+    C         0.000  -2.500
+
+    HOLDS: the least margin is 3.12, in a.
+
+    """
+  with_tool(() => {
+    expect run_command("", input: input) == CommandResult { stdout }
   })
 }
 

@@ -284,6 +284,29 @@ test "a combination that floats can't solve is named, unless another one folds" 
   })
 }
 
+test "a file's only combination is named if floats can't solve it" with scenarios {
+  input = """
+    material steel 200 250
+    section s steel custom 500 200000
+    section hair steel rod 1e-9
+    joint A 0 0
+    joint B 8 0
+    joint C 4 3
+    support A pin
+    support B roller
+    bar AC A C s
+    bar CB C B s
+    bar AB A B hair
+    load C 0 -12 snow
+    combination winter 1.5 snow
+    """
+  stderr = "truss: can't solve this accurately under winter: it's almost a mechanism, or its "
+    + "stiffnesses differ too widely\n"
+  with_tool(() => {
+    expect run_command("", input: input) == CommandResult { exit_code: 4, stderr }
+  })
+}
+
 test "loads that only reach the supports leave every member idle" with scenarios {
   input = gable.replace("load C 0 -12", "load A 0.0001 -12 wall\nload C 0 -5 snow")
     + "combination bare 1 wall 0 snow"
@@ -298,6 +321,45 @@ test "loads that only reach the supports leave every member idle" with scenarios
     B        bare      0.000   0.000
 
     Under bare:
+      It moves most at A, by 0.000 mm.
+      HOLDS: no member carries a force.
+
+    HOLDS: no member carries a force.
+
+    """
+  with_tool(() => {
+    expect run_command("", input: input) == CommandResult { stdout }
+  })
+}
+
+test "cases that cancel but for rounding leave every member idle" with scenarios {
+  input = """
+    material steel 200 250
+    section s steel custom 500 200000
+    joint A 0 0
+    joint B 8 0
+    joint C 4 3
+    support A pin
+    support B roller
+    bar AC A C s
+    bar CB C B s
+    bar AB A B s
+    load C 0 -0.3 dead
+    load C 0 0.1 wind
+    load A 2 -5 wall
+    combination lift 1 dead 3 wind 1 wall
+    """
+  stdout = """
+    member  kind  state  force kN  margin  against  under  most pull  most push
+    AC      bar   idle      0.000
+    CB      bar   idle      0.000
+    AB      bar   idle      0.000
+
+    support  under  right kN  up kN
+    A        lift     -2.000  5.000
+    B        lift      0.000  0.000
+
+    Under lift:
       It moves most at A, by 0.000 mm.
       HOLDS: no member carries a force.
 

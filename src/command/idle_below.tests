@@ -130,6 +130,43 @@ test "an overloaded member never counts as idle" with scenarios {
   })
 }
 
+test "a member can count as idle beside an overloaded one that carries less" with scenarios {
+  input = """
+    material steel 200 250
+    section s steel custom 500 200000
+    section thin steel custom 50 100
+    joint A 0 0
+    joint B 2 0
+    joint C 0 1
+    joint D 2 1
+    support A pin
+    support B roller
+    support C pin
+    support D roller
+    bar weak A B thin
+    bar stout C D s
+    load B -0.06 0
+    load D -0.4 0
+    """
+  stdout = """
+    member  kind  state    force kN  margin  against
+    weak    bar   pushing     0.060    0.82  buckling  OVERLOADED
+    stout   bar   idle        0.400
+
+    joint  right mm  up mm
+    A         0.000  0.000
+    B        -0.012  0.000
+    C         0.000  0.000
+    D        -0.008  0.000
+
+    FAILS: overloaded members: weak.
+
+    """
+  with_tool(() => {
+    expect run_command("--idle-below 0.5", input: input) == CommandResult { exit_code: 1, stdout }
+  })
+}
+
 test "every member can count as idle" with scenarios {
   stdout = """
     member  kind  state  force kN  margin  against

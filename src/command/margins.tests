@@ -47,6 +47,42 @@ test "a member that's loaded exactly to its strength holds, and one a hair past 
   })
 }
 
+test "a faint force doesn't read as zero, and its margin is cut short" with scenarios {
+  input = """
+    material steel 200 250
+    section s steel custom 500 200000
+    joint A 0 2
+    joint B 0 0
+    joint C 1 2
+    joint D 1 0
+    support A pin
+    support B wall-roller
+    support C pin
+    support D wall-roller
+    tie full A B s
+    tie faint C D s
+    load B 7 -125
+    load D 0 -0.0002
+    """
+  stdout = """
+    member  kind  state    force kN  margin  against
+    full    tie   pulling   125.000    1.00  yielding
+    faint   tie   pulling    <0.001    >999  yielding
+
+    joint  right mm   up mm
+    A         0.000   0.000
+    B         0.000  -2.500
+    C         0.000   0.000
+    D         0.000   0.000
+
+    HOLDS: the least margin is 1.00, in full.
+
+    """
+  with_tool(() => {
+    expect run_command("", input: input) == CommandResult { stdout }
+  })
+}
+
 test "with no load, every member is idle" with scenarios {
   with_tool(() => {
     run = run_command("", input: gable + "load C 0 12")

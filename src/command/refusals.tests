@@ -33,3 +33,32 @@ test "a truss that floats can't solve exits with 4, and gets no forces" with sce
     expect run_command("", input: input) == CommandResult { exit_code: 4, stderr }
   })
 }
+
+test "a truss that floats can't solve is still refused if a joint is plainly free" with scenarios {
+  input = """
+    material steel 200 250
+    section s steel custom 500 200000
+    section hair steel rod 1e-9
+    joint A 0 0
+    joint B 8 0
+    joint C 4 3
+    support A pin
+    support B roller
+    bar AC A C s
+    bar CB C B s
+    bar AB A B hair
+    load C 0 -12
+    joint E 0 1
+    bar AE A E s
+    """
+  stdout = """
+    REFUSED: this is a mechanism. It can move without stretching a member.
+
+    joint  free to move
+    E      sideways
+
+    """
+  with_tool(() => {
+    expect run_command("", input: input) == CommandResult { exit_code: 3, stdout }
+  })
+}

@@ -1,5 +1,5 @@
 // A truss fails if a member turns too far, where it rests or anywhere in its play.
-import server/scenarios { run_command }
+import server/scenarios { CommandResult, run_command }
 import ../main { with_tool }
 import ./files { gable }
 
@@ -34,6 +34,40 @@ test "a truss holds just under a turn of 0.05 radians, and fails just over it" w
     over = run_command("", input: input + "load B 0 -10.001")
     expect over.exit_code == 1 and over.stdout.ends_with("Members that turn: arm.\n")
     expect over.stdout.contains("\nhanger  tie   pulling    10.001    9.99  yielding\n")
+  })
+}
+
+test "a truss that moves too far keeps its figures, and an idle member can be the one that turns"
+    with scenarios {
+  input = """
+    material nylon 2 4000
+    section cord nylon custom 100 1
+    material steel 200 250
+    section s steel custom 500 200000
+    joint A 0 0
+    joint B 3 0
+    joint C 3 1
+    support A pin
+    support C pin
+    bar arm A B s
+    tie hanger B C cord
+    load B 0 -32
+    """
+  stdout = """
+    member  kind  state    force kN  margin  against
+    arm     bar   idle        0.000
+    hanger  tie   pulling    32.000   12.50  yielding
+
+    joint  right mm     up mm
+    A         0.000     0.000
+    B         0.000  -160.000
+    C         0.000     0.000
+
+    FAILS: it moves too far for these figures to be trusted, and may be almost a mechanism. Members that turn: arm.
+
+    """
+  with_tool(() => {
+    expect run_command("", input: input) == CommandResult { exit_code: 1, stdout }
   })
 }
 
