@@ -1,10 +1,16 @@
 // Decides whether a truss stands, and finds its forces if it does.
+//
+// A truss is refused if it folds, and the searches for that come in this order:
+// 1. Settling the ties finds the motions that are free from the start, or that the loads drive.
+// 2. Pinching the idle ties finds those that the loads neither drive nor resist.
+// 3. The search past a collapse finds those that only the loads on a falling part were stopping.
+// 4. The search by shape finds those that rounding kept from the other three.
 import ./balance { is_sound }
 import ./bracing { Bracing, is_braced, probe }
 import ./folding { collapses, free_motions, moves_freely, slackens }
 import ./frame { Frame, Imprecise, least_motion }
 import ./play { end_past_limit }
-import ./ties { Role }
+import ./ties { Folds, Pinched, Role, Settled }
 import ./truss { Response, Truss, Vector }
 
 pub data MovingJoint { joint: Size, in_x: Bool, in_y: Bool }
@@ -63,88 +69,96 @@ pub fn solve(truss: Truss) -> Outcome {
   }
 
   // A truss can be a mechanism even if floats can't find the forces in it.
-  settle_ties(truss) catch Imprecise(_) {
-    :mechanism(refuse(truss, with_missed_folds(truss, Folds {})))
+  find_outcome(truss) catch Imprecise(_) {
+    :mechanism(refuse(truss, search_by_shape(truss, Folds {})))
   }
 }
 
-// The motions found so far, and the ties that may go slack in them.
-data Folds { motions: List<List<Vector>> = [], ties: List<Size> = [] }
-
-fn settle_ties(truss: Truss) -> Outcome {
+fn find_outcome(truss: Truss) -> Outcome {
   frame = Frame(truss)
   loads = truss.joints.map(joint => joint.load)
   settled = ties.settle(frame, first_roles(truss), loads)
-  unresisted = settled.unresisted_folds()
-  first = Folds { motions: settled.folds + unresisted.folds, ties: unresisted.folded_ties }
-  has_folded = not first.motions.is_empty()
-  if has_folded or settled.may_hide_folds(loads, unresisted) {
-    folds = with_missed_folds(truss, with_hidden_folds(truss, first))
-    if has_folded or not folds.motions.is_empty() { return :mechanism(refuse(truss, folds)) }
+  Pinched { folds, prestress } = take settled.pinch_idle_ties()
+
+  // If it folds, the other searches look for the rest of the joints that a refusal has to name.
+  if not folds.motions.is_empty() {
+    return :mechanism(refuse(truss, search_by_shape(truss, search_past_collapse(truss, folds))))
   }
 
-  // A truss that can move too far within its play is shown there, and so it's judged there.
-  loose = settled.play()
-  var response = settled.response
-  if end_past_limit(truss, response, loose) is some(movements) { response.movements = movements }
-
-  if not is_sound(truss, response) { fail Imprecise {} }
-  bracing = Bracing {
-    prestress: unresisted.prestress,
-    probe_forces: frame.least_forces(probe(truss)),
+  if settled.needs_search_by_shape(loads, prestress) {
+    by_shape = search_by_shape(truss, Folds {})
+    if not by_shape.motions.is_empty() { return :mechanism(refuse(truss, by_shape)) }
   }
 
-  if not is_braced(truss, response.forces, bracing) { fail Imprecise {} }
-  :stands(Solution {
-    slack_ties: truss.idle_ties(response.forces).filter(tie => frame.is_shortened(tie, response)),
-    response,
-    play: moving_joints(truss, loose),
-    bracing,
-  })
+  :stands(checked_solution(truss, frame, settled, prestress))
 }
 
 fn first_roles(truss: Truss) -> List<Role> {
   truss.members.map(member => if member.kind == :tie { Role.engaged } else { Role.bar })
 }
 
-// The search holds each fold with a support that isn't really there. That lets the loads on a
-// collapsing part pull other ties taut, and hide their folds. So this takes those loads off and
-// searches on, until all that's left is held by its own loads.
-fn with_hidden_folds(truss: Truss, take first: Folds) -> Folds {
+// Fails unless the answer passes the checks against statics and against free movement.
+fn checked_solution(
+  truss: Truss,
+  frame: Frame,
+  settled: Settled,
+  take prestress: List<F64>,
+) -> Solution {
+  play_motions = settled.play()
+  response = response_to_show(truss, settled.response, play_motions)
+  if not is_sound(truss, response) { fail Imprecise {} }
+
+  bracing = Bracing { prestress, probe_forces: frame.least_forces(probe(truss)) }
+  if not is_braced(truss, response.forces, bracing) { fail Imprecise {} }
+
+  Solution {
+    slack_ties: truss.idle_ties(response.forces).filter(tie => frame.is_shortened(tie, response)),
+    response,
+    play: moving_joints(truss, play_motions),
+    bracing,
+  }
+}
+
+// A truss that can move too far within its play is shown there, and so it's judged there.
+fn response_to_show(
+  truss: Truss,
+  take response: Response,
+  play_motions: [List<Vector>],
+) -> Response {
+  if end_past_limit(truss, response, play_motions) is some(movements) {
+    response.movements = movements
+  }
+
+  response
+}
+
+// Settling holds each motion with a support that isn't really there. That lets the loads on a
+// collapsing part pull other ties taut, and stop motions that are really free. So this takes those
+// loads off, and settles and pinches again, until all that's left is held by its own loads.
+fn search_past_collapse(truss: Truss, take first: Folds) -> Folds {
   if not collapses(truss, first.motions) { return first }
 
-  var frame = Frame(truss), roles = first_roles(truss), all = Folds { ..first, motions: [] }
-  var loads = truss.joints.map(joint => joint.load), folds = first.motions, folded_ties = first.ties
+  var frame = Frame(truss), roles = first_roles(truss)
+  var loads = truss.joints.map(joint => joint.load)
+  var all = Folds { ties: first.ties }, latest = first
   loop {
     loads_before = copy loads
-    take_off(edit loads, moving_joints(truss, folds))
-    for motion in folds { frame.hold(motion) }
-    for tie in folded_ties { roles[tie] = :gone }
-    all.motions.append(folds)
+    take_off(edit loads, moving_joints(truss, latest.motions))
+    for motion in latest.motions { frame.hold(motion) }
+    for tie in latest.ties { roles[tie] = :gone }
+    all.motions.append(latest.motions)
     if loads == loads_before { return all }
 
     // If floats can't solve what's left, the folds so far still call for a refusal.
-    {
-      settled = ties.settle(copy frame, copy roles, loads)
-      unresisted = settled.unresisted_folds()
-      folds = settled.folds + unresisted.folds
-      folded_ties = unresisted.folded_ties
-    } catch Imprecise(_) {
+    latest = ties.settle(copy frame, copy roles, loads).pinch_idle_ties().folds catch Imprecise(_) {
       return all
     }
   }
 }
 
-fn take_off(edit loads: List<Vector>, joints: [MovingJoint]) {
-  for moving in joints {
-    if moving.in_x { loads[moving.joint].x = 0.0 }
-    if moving.in_y { loads[moving.joint].y = 0.0 }
-  }
-}
-
-// Keeps the folds that pass their check. Rounding may have hidden others, so this searches again by
-// the truss's shape alone, which neither a slight kink nor a thin member can upset.
-fn with_missed_folds(truss: Truss, take folds: Folds) -> Folds {
+// Keeps the motions that pass their check, and adds any that rounding kept from the other searches.
+// It goes by the truss's shape alone, which neither a slight kink nor a thin member can upset.
+fn search_by_shape(truss: Truss, take folds: Folds) -> Folds {
   // If the rest of the truss is almost a mechanism too, rounding can make a motion seem free.
   var motions = free_motions(truss, folds.motions)
   folds.motions = copy motions
@@ -167,6 +181,13 @@ fn with_missed_folds(truss: Truss, take folds: Folds) -> Folds {
   motions = free_motions(truss, motions)
   if moving_joints(truss, motions) == named { return folds }
   Folds { motions, ties: truss.ties() }
+}
+
+fn take_off(edit loads: List<Vector>, joints: [MovingJoint]) {
+  for moving in joints {
+    if moving.in_x { loads[moving.joint].x = 0.0 }
+    if moving.in_y { loads[moving.joint].y = 0.0 }
+  }
 }
 
 fn refuse(truss: Truss, take folds: Folds) -> Mechanism {

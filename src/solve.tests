@@ -289,7 +289,7 @@ test "the search by shape isn't put off by several ties that each stretch by a h
     bar AF A F s; bar FG F G s; bar GH G H s; bar HE H E s
     tie BF B F s; tie CG C G s; tie DH D H s; tie BG B G s; tie FC F C s; tie CH C H s; tie GD G D s
     """)
-  folds = with_missed_folds(truss, Folds {})
+  folds = search_by_shape(truss, Folds {})
   expect moving_joints(truss, folds.motions).map(named => truss.joints[named.joint].name)
     == ["B", "F"]
 }

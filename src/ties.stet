@@ -27,13 +27,17 @@ pub table Role | is_in_place: Bool {
   gone         | false
 }
 
-// `folds` has the motions that nothing stops. Each is held in `frame` once it's found, so that the
+// The ways in which a truss folds: the motions that nothing stops, and the ties that may go slack
+// in them.
+pub data Folds { motions: List<List<Vector>> = [], ties: List<Size> = [] }
+
+// `motions` are those that nothing stops. Each is held in `frame` once it's found, so that the
 // search can go on to others. If there are any, the response isn't that of the builder's truss.
 pub type Settled {
   frame: Frame,
   roles: List<Role>,
   pub readonly response: Response,
-  pub readonly folds: List<List<Vector>>,
+  motions: List<List<Vector>>,
 }
 
 pub fn settle(
@@ -43,13 +47,13 @@ pub fn settle(
   allowed_push: F64 = 0.0,
 ) -> Settled {
   // First come the motions that are free before any tie is released.
-  var folds = List<List<Vector>>()
+  var motions = List<List<Vector>>()
   while frame.free_motion(in_place(roles)) is some(motion) {
     frame.hold(motion)
-    folds.push(motion)
+    motions.push(motion)
   }
 
-  var state = Settled { response: frame.carry(in_place(roles), loads), frame, roles, folds }
+  var state = Settled { response: frame.carry(in_place(roles), loads), frame, roles, motions }
   var seen = Set<List<Role>>(), batch = 1
   loop {
     pushing = state.pushing_ties(allowed_push)
@@ -60,63 +64,64 @@ pub fn settle(
   }
 }
 
-// If there are no folds, the forces in `prestress` balance each other, with every idle tie pulling
-// 1 kN or more.
-pub data Pinched { folds: List<List<Vector>>, folded_ties: List<Size>, prestress: List<F64> }
+// If the truss doesn't fold, the forces in `prestress` balance each other, with every idle tie
+// pulling 1 kN or more.
+pub data Pinched { folds: Folds, prestress: List<F64> }
 
-// Returns true if a slight kink could have hidden a fold. It can leave a tie barely taut under the
-// loads, or leave the truss so near a mechanism that a tie's push is taken for rounding.
-pub fn Settled.may_hide_folds(self, loads: [Vector], pinched: Pinched) -> Bool {
+// Returns the folds so far, along with those that the loads neither drive nor resist. Such a motion
+// keeps the length of every bar and pulling tie, and stretches no idle tie. It shortens some idle
+// tie, so pinching all of those drives it, and `settle` can find it.
+pub fn Settled.pinch_idle_ties(self) -> Pinched {
+  var state = copy self
+  for member, force in @response.forces {
+    if force > 0.0 { state.roles[member] = :bar }
+  }
+
+  // Pinching a tie that's gone can resist another motion, so this repeats without it.
+  loop {
+    roles = state.roles.map(role => if role == :slack { Role.engaged } else { role })
+    idle = members_where(roles, (_, role) => role == :engaged)
+    next = settle(copy state.frame, roles, state.frame.pinch(idle), push_under_pinch)
+    if next.motions.is_empty() {
+      // A pinch acts on the joints just as its tie would, if that pulled 1 kN harder.
+      var prestress = next.response.forces
+      for tie in idle { prestress[tie] += 1.0 }
+      least_pull = idle.map(tie => prestress[tie]).min() else 1.0
+      for edit force in prestress { force /= least_pull }
+      gone = members_where(state.roles, (_, role) => role == :gone)
+      return Pinched { folds: Folds { motions: state.motions, ties: gone }, prestress }
+    }
+
+    state = Settled { ..next, motions: state.motions + next.motions }
+  }
+}
+
+// Returns true if a slight kink could have kept settling and pinching from finding that the truss
+// folds. It can leave a tie barely taut under the loads, or leave the truss so near a mechanism
+// that a tie's push is taken for rounding.
+pub fn Settled.needs_search_by_shape(self, loads: [Vector], prestress: [F64]) -> Bool {
   faint = max(
     faint_load_share * largest_magnitude(@frame.freedoms.map(freedom => freedom.part_of(loads))),
     faint_force_share * largest_magnitude(@response.forces),
   )
 
-  largest_magnitude(pinched.prestress) > kinked_prestress
+  largest_magnitude(prestress) > kinked_prestress
     or any member, force in @response.forces { @roles[member] == :engaged and 0.0 < force < faint }
 }
 
-// Finds the folds that the loads neither drive nor resist: those that keep the length of every bar
-// and pulling tie, and stretch no idle tie. Each shortens some idle tie, so pinching all of those
-// drives it, and `settle` can find it.
-pub fn Settled.unresisted_folds(self) -> Pinched {
-  var state = Settled { ..self, folds: [] }
-  for member, force in @response.forces {
-    if force > 0.0 { state.roles[member] = :bar }
-  }
-
-  // Pinching a tie that has folded can resist another fold, so this repeats without it.
-  loop {
-    roles = state.roles.map(role => if role == :slack { Role.engaged } else { role })
-    idle = members_where(roles, (_, role) => role == :engaged)
-    pinched = settle(copy state.frame, roles, state.frame.pinch(idle), push_under_pinch)
-    if pinched.folds.is_empty() {
-      // A pinch acts on the joints just as its tie would, if that pulled 1 kN harder.
-      var prestress = pinched.response.forces
-      for tie in idle { prestress[tie] += 1.0 }
-      least_pull = idle.map(tie => prestress[tie]).min() else 1.0
-      for edit force in prestress { force /= least_pull }
-      return Pinched { folded_ties: state.folded_ties(), folds: state.folds, prestress }
-    }
-
-    state = Settled { ..pinched, folds: state.folds + pinched.folds }
-  }
-}
-
-// Finds the motions that are free only until a tie's slack is taken up.
+// Finds the motions that are free only until a tie's slack is taken up, in a truss that doesn't
+// fold.
 pub fn Settled.play(self) -> List<List<Vector>> {
   slack = @slack_ties()
   if slack.is_empty() { return [] }
   var without_slack = copy self
   for tie in slack { without_slack.roles[tie] = :gone }
-  without_slack.unresisted_folds().folds
+  without_slack.pinch_idle_ties().folds.motions
 }
 
 fn Settled.slack_ties(self) -> List<Size> {
   members_where(@roles, (member, role) => role == :slack and @frame.is_shortened(member, @response))
 }
-
-fn Settled.folded_ties(self) -> List<Size> { members_where(@roles, (_, role) => role == :gone) }
 
 // The tie that pushes hardest comes first.
 fn Settled.pushing_ties(self, allowed_push: F64) -> List<Size> {
@@ -131,7 +136,7 @@ fn Settled.release(edit self, pushing: [Size]) -> Int {
   for tie in pushing { @roles[tie] = :slack }
   motion = @frame.free_motion(in_place(@roles)) else return pushing.size
   if pushing is [tie] {
-    @fold(tie, motion)
+    @give_way(tie, motion)
     return 1
   }
 
@@ -140,8 +145,8 @@ fn Settled.release(edit self, pushing: [Size]) -> Int {
 }
 
 // Releasing the tie has freed this motion. The joints follow it until a slack tie catches them, or
-// else it's recorded as a fold. Either way, the frame ends up rigid again.
-fn Settled.fold(edit self, tie: Size, free: [Vector]) {
+// else the truss folds. Either way, the frame ends up rigid again.
+fn Settled.give_way(edit self, tie: Size, free: [Vector]) {
   // The tie was pushing, so the loads drive the motion in the direction that shortens it.
   sign = if @frame.stretch(tie, free) > 0.0 { -1.0 } else { 1.0 }
   motion = free.map(part => part.scale(sign))
@@ -154,7 +159,7 @@ fn Settled.fold(edit self, tie: Size, free: [Vector]) {
   @roles[tie] = :gone
   for other in @slack_where(motion, stretch => stretch < -least_motion) { @roles[other] = :gone }
   @frame.hold(motion)
-  @folds.push(motion)
+  @motions.push(motion)
 }
 
 // Brings the joints to where the loads balance, restoring each slack tie that comes taut on the

@@ -13,7 +13,7 @@ test "the joints travel only until the first slack tie comes taut" {
     frame: Frame(truss),
     roles: [:slack, :slack],
     response: Response { movements, forces: [0.0, 0.0] },
-    folds: [],
+    motions: [],
   }
 
   state.travel([vec2(0.0, 0.0), vec2(2.0, 0.0), vec2(8.0, 0.0)], [0, 1])
