@@ -1,116 +1,16 @@
-// Compares the solver with a slow model, on trusses whose joints lie on whole centimeters. A grid
-// puts many joints in line and leaves many ties exactly idle, which is where floats go wrong.
+// Compares the solver with slow models, on generated trusses.
 import big { Integer }
 import math
-import random
-import vectors { vec2 }
 import ./check { check_truss }
 import ./folding { moves_freely, slackens }
 import ./frame { Frame }
+import ./model/generators {
+  Flawed, flawed, kinked_roof, larger_truss, small_truss, stayed_posts, tied_roof, uneven_shed,
+}
 import ./results { Verdict }
-import ./samples { sketch }
 import ./solve { MovingJoint, Solution, solve }
 import ./steadiness { is_steady }
-import ./truss { Joint, Material, Member, Section, Support, Truss, Vector }
-
-// 3 to 5 joints on a grid of whole meters.
-fn small_truss(seed: Int) -> Truss {
-  var rng = random.new(seed), joints = List<Joint>(), members = List<Member>()
-  var places = List<Vector>()
-  for index, cell in rng.sample(List.filled_by(12, cell => cell), 3 + rng.below(3)) {
-    places.push(vec2(F64(cell % 4), F64(cell / 4)))
-    var joint = Joint { name: "j{index}" }
-    if index == 0 { joint.support = :pin }
-    if index == 1 or rng.chance(0.2) { joint.support = Support.all[rng.between(1, 3)] }
-    if rng.chance(0.6) {
-      joint.load = vec2(F64(rng.between(-1, 1)), F64(rng.between(-2, 1)))
-    }
-
-    joints.push(joint)
-  }
-
-  tie_share = rng.float()
-  for to in 0..joints.size {
-    for from in 0..to {
-      if rng.chance(0.1) { continue }
-      material = Material { modulus: F64(10.pow(rng.below(3))), yield_stress: 1.0 }
-      members.push(Member {
-        name: "m{members.size}",
-        kind: if rng.chance(tie_share) { :tie } else { :bar },
-        from,
-        to,
-        span: places[to] - places[from],
-        section: Section { material, area: 1.0, inertia: 1.0 },
-      })
-    }
-  }
-
-  Truss { joints, members }
-}
-
-// The model tries every choice of ties, so there can't be many.
-const most_ties = 8
-
-// 6 to 12 joints on a skewed grid that floats can't hold exactly, with some of them moved off it.
-fn larger_truss(seed: Int) -> Truss {
-  var rng = random.new(seed), joints = List<Joint>(), members = List<Member>()
-  (columns, rows) = [(3, 2), (4, 2), (5, 2), (3, 3), (4, 3)][rng.below(5)]
-  (width, height) = (rng.between(80, 200), rng.between(80, 200))
-
-  // Play and idle ties mostly come of weight alone, on posts that are upright.
-  is_upright = rng.chance(0.5)
-  lean = if is_upright { 0 } else { rng.between(-40, 40) }
-  moved_share = if is_upright { 0.0 } else { F64(rng.below(3)) / 4.0 }
-  wind = if is_upright { 0 } else { rng.below(2) }
-  slope = rng.below(2) * rng.between(-40, 40)
-  var places = List<Vector>()
-  for index in 0..columns * rows {
-    (column, row) = (index % columns, index / columns)
-    var x = 1234 + column * width + row * lean, y = -567 + column * slope + row * height
-    if rng.chance(moved_share) {
-      x += rng.between(-30, 30)
-      y += rng.between(-30, 30)
-    }
-
-    places.push(vec2(F64(x) / 100.0, F64(y) / 100.0))
-    var joint = Joint { name: "j{index}" }
-    if index == 0 { joint.support = :pin }
-    if index == columns - 1 {
-      joint.support = if rng.chance(0.5) { :pin } else { :roller }
-    }
-
-    if is_upright and row == 0 and joint.support == :unsupported { joint.support = :roller }
-    if index > 0 and rng.chance(0.05) { joint.support = Support.all[rng.between(1, 3)] }
-    if rng.chance(0.7) {
-      joint.load = vec2(F64(wind * rng.between(-1, 1)), F64(rng.between(-3, 0)))
-    }
-
-    joints.push(joint)
-  }
-
-  // Each joint may be joined to its neighbors. The diagonals are the likeliest to be ties.
-  (tie_share, missing_share) = (rng.float().sqrt(), rng.float().powi(2) / 4.0)
-  for to in 0..joints.size {
-    for from in 0..to {
-      (across, up) = ((to % columns - from % columns).abs(), to / columns - from / columns)
-      if across > 1 or up > 1 or rng.chance(missing_share) { continue }
-      is_tie = rng.chance(if across == up { tie_share } else { tie_share / 8.0 })
-        and members.count(member => member.kind == :tie) < most_ties
-      material = Material { modulus: F64(10.pow(2 + rng.below(3))), yield_stress: 1.0 }
-      (start, end) = if rng.chance(0.5) { (to, from) } else { (from, to) }
-      members.push(Member {
-        name: "m{members.size}",
-        kind: if is_tie { :tie } else { :bar },
-        from: start,
-        to: end,
-        span: places[end] - places[start],
-        section: Section { material, area: F64(rng.between(1, 3)), inertia: 1.0 },
-      })
-    }
-  }
-
-  Truss { joints, members }
-}
+import ./truss { Truss }
 
 // An unknown is a joint and an axis. Each of `spans` holds a member's length in cm times its
 // stretch for a unit of each unknown, which is a whole number.
@@ -434,22 +334,6 @@ test "matches the model on many larger trusses of each kind" {
 // Without one of its ties this is a mechanism, though floats leave it a pivot of over 1e-9.
 expect compare(larger_truss(3868614001)) == :some_slack
 
-// 1 to 4 weighted posts, stayed to the ground and to each other, so that the play in each depends
-// on where the others are.
-fn stayed_posts(seed: Int) -> Truss {
-  var rng = random.new(seed)
-  count = rng.between(1, 4)
-  var text = "joint t0 0 0; support t0 pin; joint t{count + 1} 9 0; support t{count + 1} pin;"
-  for post in 1..=count {
-    text += "joint b{post} {post} 0; support b{post} pin; joint t{post} {post} {rng.between(1, 3)};"
-      + "bar post{post} b{post} t{post} s; load t{post} 0 {-100 * rng.between(0, 3)};"
-      + "tie left{post} t{post} t{rng.below(post)} s;"
-      + "tie right{post} t{post} t{rng.between(post + 1, count + 1)} s;"
-  }
-
-  sketch(text)
-}
-
 // Returns the most that any member turns, wherever the truss rests.
 fn Model.furthest_turn(self, truss: Truss) -> F64 {
   var furthest = 0.0
@@ -673,28 +557,6 @@ fn compare_steadiness(truss: Truss) -> Bool {
 
 fn times(forces: [F64], scale: F64) -> List<F64> { forces.map(force => scale * force) }
 
-// 1 to 6 weighted posts, each with a stay to either side, and some with a beam to the one before.
-// Those range from wires to stout rods, so a sway can be firmly resisted one way and barely the
-// other.
-fn uneven_shed(seed: Int) -> Truss {
-  var rng = random.new(seed)
-  count = rng.between(1, 6)
-  var text = "joint t0 0 0; support t0 pin; joint t{count + 1} 9 0; support t{count + 1} pin;"
-  for size in 0..4 { text += "section s{size} steel custom {10.pow(size)}e-1 1;" }
-  for post in 1..=count {
-    wind = if rng.chance(0.2) { rng.between(-1, 1) } else { 0 }
-    text += "joint b{post} {post} 0; support b{post} pin; joint t{post} {post} {rng.between(2, 4)};"
-      + "bar post{post} b{post} t{post} s; load t{post} {wind}e-2 {-100 * rng.between(1, 2)};"
-      + "tie left{post} t{post} t{rng.below(post)} s{rng.below(4)};"
-      + "tie right{post} t{post} t{rng.between(post + 1, count + 1)} s{rng.below(4)};"
-    if rng.chance(0.2) {
-      text += "bar beam{post} t{post - 1} t{post} s{rng.below(4)};"
-    }
-  }
-
-  sketch(text)
-}
-
 test "a truss that's otherwise sound holds just when it's steady" (seed: u32) {
   set_time_limit(120s)
   _ = compare_steadiness(small_truss(seed))
@@ -721,50 +583,10 @@ test "sheds with any number of idle ties, up to ten and past it, get the model's
   for count in 1..=11 { expect idle_counts.count(found => found == count) >= 3 }
 }
 
-// A roof of four panels, whose web is partly or mostly ties, with some of it left out.
-fn tied_roof(seed: Int) -> Truss {
-  var rng = random.new(seed)
-  (rise, load_share) = (F64(rng.between(3, 10)) / 10.0, F64(rng.below(3)) / 8.0)
-  var text = """
-    joint A 0 0; joint B 1 0; joint C 2 0; joint D 3 0; joint E 4 0; support A pin; support E pin
-    joint F 1 {rise}; joint G 2 {2.0 * rise}; joint H 3 {rise}
-
-    """
-  for joint in "B C D F G H".words() {
-    if rng.chance(load_share) { text += "load {joint} 0 {-rng.between(1, 3)};" }
-  }
-
-  for ends in "AB BC CD DE AF FG GH HE".words() { text += "bar {ends} {ends[..1]} {ends[1..]} s;" }
-
-  tie_share = [0.9, 0.9, 0.3][rng.below(3)]
-  for ends in "BF CG DH BG FC CH GD".words() {
-    kind = if rng.chance(tie_share) { "tie" } else { "bar" }
-    if rng.chance(0.85) { text += "{kind} {ends} {ends[..1]} {ends[1..]} s;" }
-  }
-
-  sketch(text)
-}
-
-fn nudge(edit members: List<Member>, joint: Size, edit rng: random.Rng) {
-  steps = vec2(F64(rng.between(-2, 2)), F64(rng.between(-2, 2)))
-  shift = steps.scale(1.0 / F64(10.pow(rng.between(3, 8))))
-  for edit member in members {
-    if member.to == joint { member.span += shift }
-    if member.from == joint { member.span -= shift }
-  }
-}
-
-// Moves a joint or two by 10 nm to 1 mm, and may make a member absurdly thin. If anything is then
-// exactly free, the truss has to be refused. Returns whether it is.
+// If anything is exactly free once the truss is flawed, it has to be refused. Returns whether it
+// is.
 fn compare_flawed(drawn: Truss, seed: Int) -> Bool {
-  var rng = random.new(seed + 1), truss = copy drawn
-  kinked = rng.sample(List.filled_by(truss.joints.size, joint => joint), rng.between(1, 2))
-  for joint in kinked { nudge(edit truss.members, joint, edit rng) }
-
-  for edit member in truss.members {
-    if rng.chance(0.01) { member.section.area *= 1e-20 }
-  }
-
+  Flawed { truss, kinked } = flawed(drawn, seed)
   model = Model(truss, units_per_meter: 1e8)
   var motions = model.free_motions(truss)
   named = named_joints(truss)
@@ -837,15 +659,10 @@ fn moves_far(motion: [Integer], unknown: Int) -> Bool {
   motion.all(part => part.magnitude.compare(motion[unknown].mul_int(10_000).magnitude) <= 0)
 }
 
-// Kinks a roof in several places. A refusal has to name each joint that can then move far without
-// disturbing a load, even if that moves the kinks too. Returns whether it's refused.
+// A refusal has to name each joint that can move far without disturbing a load, even if that moves
+// the kinks too. Returns whether the roof is refused.
 fn compare_kinked_roof(seed: Int) -> Bool {
-  var rng = random.new(seed + 1), truss = tied_roof(seed)
-  for index, edit joint in truss.joints {
-    if joint.name == "E" and rng.chance(0.5) { joint.support = :roller }
-    if rng.chance(0.4) { nudge(edit truss.members, index, edit rng) }
-  }
-
+  truss = kinked_roof(seed)
   model = Model(truss, units_per_meter: 1e8)
   var motions = model.free_motions(truss)
   for at, load in model.loads {
