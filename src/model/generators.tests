@@ -106,42 +106,56 @@ pub fn larger_truss(seed: Int) -> Truss {
   Truss { joints, members }
 }
 
-// 1 to 4 weighted posts, stayed to the ground and to each other, so that the play in each depends
-// on where the others are.
-pub fn stayed_posts(seed: Int) -> Truss {
-  var rng = random.new(seed)
-  count = rng.between(1, 4)
+// `to` is the number of the joint at the stay's far end.
+data Stay { to: Int, section: Text = "s" }
+
+// The height is in m, the weight in hundreds of kN, and the wind in hundredths. `beam` is the
+// section of a bar to the joint before it.
+data Post { height: Int, weight: Int, left: Stay, right: Stay, wind: Int = 0, beam: Text? = none }
+
+// The posts' tops are numbered from 1, between a pin on the ground at either end. Sections s0 to s3
+// range from a wire to a stout rod.
+fn row_of_posts(count: Int, draw_post: fn(Int) -> Post) -> Truss {
   var text = "joint t0 0 0; support t0 pin; joint t{count + 1} 9 0; support t{count + 1} pin;"
-  for post in 1..=count {
-    text += "joint b{post} {post} 0; support b{post} pin; joint t{post} {post} {rng.between(1, 3)};"
-      + "bar post{post} b{post} t{post} s; load t{post} 0 {-100 * rng.between(0, 3)};"
-      + "tie left{post} t{post} t{rng.below(post)} s;"
-      + "tie right{post} t{post} t{rng.between(post + 1, count + 1)} s;"
+  for size in 0..4 { text += "section s{size} steel custom {10.pow(size)}e-1 1;" }
+  for at in 1..=count {
+    post = draw_post(at)
+    text += "joint b{at} {at} 0; support b{at} pin; joint t{at} {at} {post.height};"
+      + "bar post{at} b{at} t{at} s; load t{at} {post.wind}e-2 {-100 * post.weight};"
+      + "tie left{at} t{at} t{post.left.to} {post.left.section};"
+      + "tie right{at} t{at} t{post.right.to} {post.right.section};"
+    if post.beam is some(section) { text += "bar beam{at} t{at - 1} t{at} {section};" }
   }
 
   sketch(text)
 }
 
-// 1 to 6 weighted posts, each with a stay to either side, and some with a beam to the one before.
-// Those range from wires to stout rods, so a sway can be firmly resisted one way and barely the
-// other.
+// 1 to 4 weighted posts, stayed to the ground and to each other, so that the play in each depends
+// on where the others are.
+pub fn stayed_posts(seed: Int) -> Truss {
+  var rng = random.new(seed)
+  count = rng.between(1, 4)
+  row_of_posts(count, at => Post {
+    height: rng.between(1, 3),
+    weight: rng.between(0, 3),
+    left: Stay { to: rng.below(at) },
+    right: Stay { to: rng.between(at + 1, count + 1) },
+  })
+}
+
+// 1 to 6 weighted posts, and some with a beam to the one before. The stays and beams have any
+// section, so a sway can be firmly resisted one way and barely the other.
 pub fn uneven_shed(seed: Int) -> Truss {
   var rng = random.new(seed)
   count = rng.between(1, 6)
-  var text = "joint t0 0 0; support t0 pin; joint t{count + 1} 9 0; support t{count + 1} pin;"
-  for size in 0..4 { text += "section s{size} steel custom {10.pow(size)}e-1 1;" }
-  for post in 1..=count {
-    wind = if rng.chance(0.2) { rng.between(-1, 1) } else { 0 }
-    text += "joint b{post} {post} 0; support b{post} pin; joint t{post} {post} {rng.between(2, 4)};"
-      + "bar post{post} b{post} t{post} s; load t{post} {wind}e-2 {-100 * rng.between(1, 2)};"
-      + "tie left{post} t{post} t{rng.below(post)} s{rng.below(4)};"
-      + "tie right{post} t{post} t{rng.between(post + 1, count + 1)} s{rng.below(4)};"
-    if rng.chance(0.2) {
-      text += "bar beam{post} t{post - 1} t{post} s{rng.below(4)};"
-    }
-  }
-
-  sketch(text)
+  row_of_posts(count, at => Post {
+    wind: if rng.chance(0.2) { rng.between(-1, 1) } else { 0 },
+    height: rng.between(2, 4),
+    weight: rng.between(1, 2),
+    left: Stay { to: rng.below(at), section: "s{rng.below(4)}" },
+    right: Stay { to: rng.between(at + 1, count + 1), section: "s{rng.below(4)}" },
+    beam: if rng.chance(0.2) { "s{rng.below(4)}" } else { none },
+  })
 }
 
 // A roof of four panels, whose web is partly or mostly ties, with some of it left out.
