@@ -7,129 +7,12 @@ import ./frame { Frame }
 import ./model/generators {
   Flawed, flawed, kinked_roof, larger_truss, small_truss, stayed_posts, tied_roof, uneven_shed,
 }
+import ./model/motions { Motions, can_move, free_motions }
+import ./model/unknowns { Model }
 import ./results { Verdict }
 import ./solve { MovingJoint, Solution, solve }
 import ./steadiness { is_steady }
 import ./truss { Truss }
-
-// An unknown is a joint and an axis. Each of `spans` holds a member's length in cm times its
-// stretch for a unit of each unknown, which is a whole number.
-type Model { unknowns: List<(Size, Int)>, spans: List<List<Int>>, loads: List<Int> }
-
-fn whole(number: F64) -> Int {
-  number.round().to_int() else panic("the grid has whole numbers")
-}
-
-// A model in finer units than centimeters can say what's free, but not where the truss rests.
-fn Model.new(truss: Truss, units_per_meter: F64 = 100.0) -> Model {
-  var unknowns = List<(Size, Int)>()
-  for index, joint in truss.joints {
-    if joint.support is :unsupported | :roller { unknowns.push((index, 0)) }
-    if joint.support is :unsupported | :wall_roller { unknowns.push((index, 1)) }
-  }
-
-  spans = truss.members.map(member => unknowns.map(((joint, axis)) => {
-    along = whole(units_per_meter * member.span.component(axis))
-    if joint == member.to { along } else if joint == member.from { -along } else { 0 }
-  }))
-
-  loads = unknowns.map(((joint, axis)) => whole(truss.joints[joint].load.component(axis)))
-  Model { unknowns, spans, loads }
-}
-
-// Returns a times x less b times y, divided by any factor that all of its numbers share.
-fn combine(a: Integer, x: [Integer], b: Integer, y: [Integer]) -> List<Integer> {
-  sums = List.filled_by(x.size, at => a.mul(x[at]).sub(b.mul(y[at])))
-  var common = Integer.from_int(0)
-  for sum in sums {
-    common = Integer.from_sign_and_magnitude(false, common.magnitude.gcd(sum.magnitude))
-  }
-
-  sums.map(sum => sum.div_rem_truncated(common)?.quotient else sum)
-}
-
-fn dot(row: [Int], motion: [Integer]) -> Integer {
-  var total = Integer.from_int(0)
-  for at, weight in row {
-    if weight != 0 { total = total.add(motion[at].mul_int(weight)) }
-  }
-
-  total
-}
-
-// Says that the sum of each weight times its unknown is at most 0. `sources` has a bit for each of
-// the original limits that it was made from.
-data Limit { weights: List<Integer>, sources: u64 }
-
-// Decides exactly whether the limits let the last unknown be other than 0, by Fourier-Motzkin
-// elimination. Chernikov's rule drops the limits that others imply.
-fn last_can_vary(rows: [List<Integer>]) -> Bool {
-  var limits = List.filled_by(rows.size, at => Limit { weights: rows[at], sources: u64(1) << at })
-  last = rows[0].size - 1
-  for column in 0..last {
-    var next = Set.of(limits.filter(limit => limit.weights[column].is_zero()))
-    for above in limits.filter(limit => limit.weights[column].sign() > 0) {
-      for below in limits.filter(limit => limit.weights[column].sign() < 0) {
-        sources = above.sources | below.sources
-        if sources.count_ones() > column + 2 { continue }
-        weights =
-          combine(above.weights[column], below.weights, below.weights[column], above.weights)
-        if weights.any(weight => not weight.is_zero()) { next.add(Limit { weights, sources }) }
-      }
-    }
-
-    limits = next.keys()
-  }
-
-  limits.all(limit => limit.weights[last].sign() >= 0)
-    or limits.all(limit => limit.weights[last].sign() <= 0)
-}
-
-// The mixes of the motions in `basis` that take none of the `limits` above 0. A limit has a weight
-// for each unknown.
-type Motions { basis: List<List<Integer>>, limits: List<List<Int>> }
-
-// A free motion changes no bar's length, stretches no tie, and isn't resisted by the loads.
-fn Model.free_motions(self, truss: Truss) -> Motions {
-  var motions = Motions {
-    basis: List.filled_by(@unknowns.size, at => @unit(at).map(part => Integer.from_int(part))),
-    limits: [@loads.map(load => -load)],
-  }
-
-  for index, member in truss.members {
-    if member.kind == :bar {
-      motions.hold(@spans[index])
-    } else {
-      motions.limits.push(@spans[index])
-    }
-  }
-
-  motions
-}
-
-fn Model.unit(self, unknown: Int) -> List<Int> {
-  List.filled_by(@unknowns.size, at => if at == unknown { 1 } else { 0 })
-}
-
-// Keeps the motions in which this weighted sum of the unknowns is 0.
-fn Motions.hold(edit self, row: [Int]) {
-  at = @basis.find_where(motion => not dot(row, motion).is_zero()) else return
-  pivot = @basis.remove(at)
-  for edit motion in @basis {
-    part = dot(row, motion)
-    if not part.is_zero() { motion = combine(dot(row, pivot), motion, part, pivot) }
-  }
-}
-
-// Returns true if some motion makes this weighted sum of the unknowns other than 0.
-fn Motions.can_vary(self, row: [Int]) -> Bool {
-  if @basis.all(motion => dot(row, motion).is_zero()) { return false }
-
-  // One more unknown, at the end, is set equal to the sum.
-  weights = @basis.map(motion => dot(row, motion)) + [Integer.from_int(-1)]
-  limits = @limits.map(limit => @basis.map(motion => dot(limit, motion)) + [Integer.from_int(0)])
-  last_can_vary(limits + [weights, weights.map(weight => weight.neg())])
-}
 
 // Solves by Gauss-Jordan elimination. Each row ends with its right side.
 fn eliminate(take rows: List<List<F64>>) -> List<F64> {
@@ -149,21 +32,21 @@ data Rest { movements: List<F64>, forces: List<F64>, slack_ties: List<Size> }
 
 // Returns where the truss rests with these ties left out, if that leaves no tie pushing, and none
 // that's left out stretched. The other members have to be rigid.
-fn Model.rest_without(self, truss: Truss, left_out: [Size]) -> Rest? {
-  size = @unknowns.size
+fn rest_without(model: Model, truss: Truss, left_out: [Size]) -> Rest? {
+  size = model.unknowns.size
   lengths = truss.members.map(member => 100.0 * member.span.length())
   stiffnesses = List.filled_by(lengths.size, index => {
     section = truss.members[index].section
     section.material.modulus * section.area / (lengths[index] / 100.0)
   })
 
-  var rows = @loads.map(load => List.filled(size, 0.0) + [F64(load)])
-  for index, span in @spans {
+  var rows = model.loads.map(load => List.filled(size, 0.0) + [F64(load)])
+  for index, stretch_row in model.stretch_rows {
     if left_out.has(index) { continue }
     scale = stiffnesses[index] / lengths[index].powi(2)
     for i in 0..size {
-      if span[i] == 0 { continue }
-      for j in 0..size { rows[i][j] += scale * F64(span[i] * span[j]) }
+      if stretch_row[i] == 0 { continue }
+      for j in 0..size { rows[i][j] += scale * F64(stretch_row[i] * stretch_row[j]) }
     }
   }
 
@@ -173,13 +56,15 @@ fn Model.rest_without(self, truss: Truss, left_out: [Size]) -> Rest? {
   for _ in 0..2 {
     step = eliminate(rows)
     for i in 0..size { movements[i] += step[i] }
-    for index, span in @spans {
+    for index, stretch_row in model.stretch_rows {
       var force = 0.0
-      for i in 0..size { force += F64(span[i]) * step[i] }
+      for i in 0..size { force += F64(stretch_row[i]) * step[i] }
       force *= stiffnesses[index] / lengths[index]
       elastic[index] += force
       if left_out.has(index) { continue }
-      for i in 0..size { rows[i][size] -= force * F64(span[i]) / lengths[index] }
+      for i in 0..size {
+        rows[i][size] -= force * F64(stretch_row[i]) / lengths[index]
+      }
     }
   }
 
@@ -195,36 +80,24 @@ fn Model.rest_without(self, truss: Truss, left_out: [Size]) -> Rest? {
   Rest { movements, forces, slack_ties }
 }
 
-// Returns whether each unknown is among these joints' directions.
-fn Model.named_by(self, joints: [MovingJoint]) -> List<Bool> {
-  is_named = @unknowns.map(
-    ((joint, axis)) => joints.any(named => named.joint == joint and [named.in_x, named.in_y][axis])
-  )
-
-  // No direction is named twice, or named though a support holds it.
-  expect is_named.count(is_one => is_one)
-    == joints.count(named => named.in_x) + joints.count(named => named.in_y)
-  is_named
-}
-
 // Returns every end of the play, or the one place where the truss rests if there's none.
-fn Model.rests(self, truss: Truss) -> List<Rest> {
+fn all_rests(model: Model, truss: Truss) -> List<Rest> {
   // Each choice has the ties that are left out, and the motions that the other members allow.
-  var choices: List<(List<Size>, Motions)> = [([], @free_motions(truss))]
+  var choices: List<(List<Size>, Motions)> = [([], free_motions(model, truss))]
   for index, member in truss.members {
     if member.kind == :bar { continue }
     without = choices.map(((left_out, motions)) => (left_out + [index], motions))
-    for edit choice in choices { choice.1.hold(@spans[index]) }
+    for edit choice in choices { choice.1.hold(model.stretch_rows[index]) }
     choices += without
   }
 
   choices
     .filter(choice => choice.1.basis.is_empty())
-    .filter_map(choice => @rest_without(truss, choice.0))
+    .filter_map(choice => rest_without(model, truss, choice.0))
 }
 
-fn Model.compare_solution(self, truss: Truss, solution: Solution) {
-  rests = @rests(truss)
+fn compare_solution(model: Model, truss: Truss, solution: Solution) {
+  rests = all_rests(model, truss)
   expect not rests.is_empty()
   for index, force in solution.response.forces {
     expect force.is_near(rests[0].forces[index], 1e-6)
@@ -232,16 +105,17 @@ fn Model.compare_solution(self, truss: Truss, solution: Solution) {
   }
 
   // The rests are the ends of any play, so the solution has to be at one of them.
-  movements = @unknowns.map(((joint, axis)) => solution.response.movements[joint].component(axis))
+  movements =
+    model.unknowns.map(((joint, axis)) => solution.response.movements[joint].component(axis))
   expect rests.first_where(rest => every at, movement in movements {
     movement.is_near(rest.movements[at], 1e-6)
   }) is some(same) and solution.slack_ties == same.slack_ties
 
   has_play = List.filled_by(
-    @unknowns.size,
+    model.unknowns.size,
     at => rests.any(rest => not rest.movements[at].is_near(movements[at], 1e-6)),
   )
-  expect @named_by(solution.play) == has_play
+  expect model.named_by(solution.play) == has_play
 }
 
 type Case = all_taut | some_slack | some_play | driven_fold | unresisted_fold
@@ -249,12 +123,12 @@ type Case = all_taut | some_slack | some_play | driven_fold | unresisted_fold
 fn compare(truss: Truss) -> Case {
   model = Model(truss)
   size = model.unknowns.size
-  motions = model.free_motions(truss)
+  motions = free_motions(model, truss)
   is_free = List.filled_by(size, column => motions.can_vary(model.unit(column)))
   match solve(truss) {
     :stands(solution) => {
       expect not is_free.has(true)
-      model.compare_solution(truss, solution)
+      compare_solution(model, truss, solution)
       if not solution.play.is_empty() { return :some_play }
       if solution.slack_ties.is_empty() { :all_taut } else { :some_slack }
     }
@@ -263,7 +137,7 @@ fn compare(truss: Truss) -> Case {
       expect is_named.has(true)
       can_slacken = List
         .filled_by(truss.members.size, member => member)
-        .filter(member => motions.can_vary(model.spans[member]))
+        .filter(member => motions.can_vary(model.stretch_rows[member]))
       expect mechanism.slack_ties.all(tie => can_slacken.has(tie))
       if not motions.can_vary(model.loads) {
         expect is_named == is_free and mechanism.slack_ties == can_slacken
@@ -279,7 +153,7 @@ fn compare(truss: Truss) -> Case {
         rest.loads[column] = 0
       }
 
-      left = rest.free_motions(truss)
+      left = free_motions(rest, truss)
       expect every column in 0..size { is_named[column] or not left.can_vary(model.unit(column)) }
       :driven_fold
     }
@@ -289,8 +163,8 @@ fn compare(truss: Truss) -> Case {
 // The second search is seldom needed, so this tries it by itself. Returns whether any tie slackens.
 fn compare_slackening(truss: Truss) -> Bool {
   model = Model(truss)
-  motions = model.free_motions(truss)
-  can_slacken = truss.ties().filter(tie => motions.can_vary(model.spans[tie]))
+  motions = free_motions(model, truss)
+  can_slacken = truss.ties().filter(tie => motions.can_vary(model.stretch_rows[tie]))
   loads = truss.joints.map(joint => joint.load)
   motion = Frame(truss).slackening_motion(truss.ties(), loads) else {
     expect can_slacken.is_empty()
@@ -335,13 +209,13 @@ test "matches the model on many larger trusses of each kind" {
 expect compare(larger_truss(3868614001)) == :some_slack
 
 // Returns the most that any member turns, wherever the truss rests.
-fn Model.furthest_turn(self, truss: Truss) -> F64 {
+fn furthest_turn(model: Model, truss: Truss) -> F64 {
   var furthest = 0.0
-  for rest in @rests(truss) {
+  for rest in all_rests(model, truss) {
     for member in truss.members {
       span = member.span
       var across = 0.0
-      for at, (joint, axis) in @unknowns {
+      for at, (joint, axis) in model.unknowns {
         part = rest.movements[at] * [-span.y, span.x][axis]
         if joint == member.to { across += part }
         if joint == member.from { across -= part }
@@ -358,7 +232,7 @@ fn Model.furthest_turn(self, truss: Truss) -> F64 {
 fn compare_turning(truss: Truss) -> Bool {
   :stands(solution) = solve(truss) else return false
   if solution.play.is_empty() { return false }
-  furthest = Model(truss).furthest_turn(truss)
+  furthest = furthest_turn(Model(truss), truss)
   for turn in [0.04999, 0.05001] {
     var scaled = copy truss
     for edit joint in scaled.joints { joint.load = joint.load.scale(turn / furthest) }
@@ -588,15 +462,15 @@ test "sheds with any number of idle ties, up to ten and past it, get the model's
 fn compare_flawed(drawn: Truss, seed: Int) -> Bool {
   Flawed { truss, kinked } = flawed(drawn, seed)
   model = Model(truss, units_per_meter: 1e8)
-  var motions = model.free_motions(truss)
+  var motions = free_motions(model, truss)
   named = named_joints(truss)
   if named.is_empty() {
-    expect not model.can_move(motions)
+    expect not can_move(model, motions)
     return false
   }
 
   // A flaw can't free a truss that stood firm without it.
-  expect model.can_move(Model(drawn).free_motions(drawn))
+  expect can_move(model, free_motions(Model(drawn), drawn))
 
   // A joint has to be named if it can move without disturbing a load or a kinked member.
   for at, (joint, _) in model.unknowns {
@@ -621,10 +495,6 @@ fn named_joints(truss: Truss) -> List<MovingJoint> {
   if outcome is :mechanism(mechanism) { mechanism.joints } else { [] }
 }
 
-fn Model.can_move(self, motions: Motions) -> Bool {
-  any at in 0..@unknowns.size { motions.can_vary(@unit(at)) }
-}
-
 test "a mechanism is refused, whatever slight kinks or thin members it has" (seed: u32) {
   set_time_limit(120s)
   _ = compare_flawed(tied_roof(seed), seed)
@@ -638,22 +508,6 @@ test "many roofs are refused if they can move, whatever slight kinks or thin mem
   expect 300 <= refused <= 2700
 }
 
-// Returns motions that all the others are mixes of. It tries holding each choice of the limits
-// at 0.
-fn Motions.edges(self) -> List<List<Integer>> {
-  var choices: List<Motions> = [self]
-  for limit in @limits {
-    var held = choices.filter(choice => choice.basis.size > 1)
-    for edit choice in held { choice.hold(limit) }
-    choices += held
-  }
-
-  one_way = Set.of(choices.flat_map(choice => choice.basis)).keys()
-  (one_way + one_way.map(motion => motion.map(part => part.neg()))).filter(
-    motion => @limits.all(limit => dot(limit, motion).sign() <= 0)
-  )
-}
-
 // Returns true if this unknown moves at least a ten-thousandth as far as any other.
 fn moves_far(motion: [Integer], unknown: Int) -> Bool {
   motion.all(part => part.magnitude.compare(motion[unknown].mul_int(10_000).magnitude) <= 0)
@@ -664,7 +518,7 @@ fn moves_far(motion: [Integer], unknown: Int) -> Bool {
 fn compare_kinked_roof(seed: Int) -> Bool {
   truss = kinked_roof(seed)
   model = Model(truss, units_per_meter: 1e8)
-  var motions = model.free_motions(truss)
+  var motions = free_motions(model, truss)
   for at, load in model.loads {
     if load != 0 { motions.hold(model.unit(at)) }
   }
