@@ -1,100 +1,19 @@
 // Compares the solver with slow models, on generated trusses.
 import big { Integer }
-import math
 import ./check { check_truss }
 import ./folding { moves_freely, slackens }
 import ./frame { Frame }
 import ./model/generators {
   Flawed, flawed, kinked_roof, larger_truss, small_truss, stayed_posts, tied_roof, uneven_shed,
 }
-import ./model/motions { Motions, can_move, free_motions }
+import ./model/motions { can_move, free_motions }
+import ./model/rests { all_rests, furthest_turn }
+import ./model/springs
 import ./model/unknowns { Model }
 import ./results { Verdict }
 import ./solve { MovingJoint, Solution, solve }
 import ./steadiness { is_steady }
 import ./truss { Truss }
-
-// Solves by Gauss-Jordan elimination. Each row ends with its right side.
-fn eliminate(take rows: List<List<F64>>) -> List<F64> {
-  for column in 0..rows.size {
-    largest = rows[column..].find_max_by(row => row[column].abs()) else panic("a row is left")
-    rows.swap(column, column + largest)
-    pivot = rows[column].map(value => value / rows[column][column])
-    rows = rows.map(row => List.filled_by(row.size, at => row[at] - row[column] * pivot[at]))
-    rows[column] = pivot
-  }
-
-  rows.map(row => row[row.size - 1])
-}
-
-// A place where the truss can rest, with a movement for each unknown.
-data Rest { movements: List<F64>, forces: List<F64>, slack_ties: List<Size> }
-
-// Returns where the truss rests with these ties left out, if that leaves no tie pushing, and none
-// that's left out stretched. The other members have to be rigid.
-fn rest_without(model: Model, truss: Truss, left_out: [Size]) -> Rest? {
-  size = model.unknowns.size
-  lengths = truss.members.map(member => 100.0 * member.span.length())
-  stiffnesses = List.filled_by(lengths.size, index => {
-    section = truss.members[index].section
-    section.material.modulus * section.area / (lengths[index] / 100.0)
-  })
-
-  var rows = model.loads.map(load => List.filled(size, 0.0) + [F64(load)])
-  for index, stretch_row in model.stretch_rows {
-    if left_out.has(index) { continue }
-    scale = stiffnesses[index] / lengths[index].powi(2)
-    for i in 0..size {
-      if stretch_row[i] == 0 { continue }
-      for j in 0..size { rows[i][j] += scale * F64(stretch_row[i] * stretch_row[j]) }
-    }
-  }
-
-  // Elimination loses digits near a mechanism, so a second pass solves for what the first left
-  // over.
-  var movements = List.filled(size, 0.0), elastic = lengths.map(_ => 0.0)
-  for _ in 0..2 {
-    step = eliminate(rows)
-    for i in 0..size { movements[i] += step[i] }
-    for index, stretch_row in model.stretch_rows {
-      var force = 0.0
-      for i in 0..size { force += F64(stretch_row[i]) * step[i] }
-      force *= stiffnesses[index] / lengths[index]
-      elastic[index] += force
-      if left_out.has(index) { continue }
-      for i in 0..size {
-        rows[i][size] -= force * F64(stretch_row[i]) / lengths[index]
-      }
-    }
-  }
-
-  var forces = List<F64>(), slack_ties = List<Size>()
-  for index, member in truss.members {
-    force = elastic[index]
-    is_out = left_out.has(index)
-    if member.kind == :tie and (if is_out { force > 1e-8 } else { force < -1e-8 }) { return none }
-    forces.push(if is_out { 0.0 } else { force })
-    if is_out and force < -1e-8 { slack_ties.push(index) }
-  }
-
-  Rest { movements, forces, slack_ties }
-}
-
-// Returns every end of the play, or the one place where the truss rests if there's none.
-fn all_rests(model: Model, truss: Truss) -> List<Rest> {
-  // Each choice has the ties that are left out, and the motions that the other members allow.
-  var choices: List<(List<Size>, Motions)> = [([], free_motions(model, truss))]
-  for index, member in truss.members {
-    if member.kind == :bar { continue }
-    without = choices.map(((left_out, motions)) => (left_out + [index], motions))
-    for edit choice in choices { choice.1.hold(model.stretch_rows[index]) }
-    choices += without
-  }
-
-  choices
-    .filter(choice => choice.1.basis.is_empty())
-    .filter_map(choice => rest_without(model, truss, choice.0))
-}
 
 fn compare_solution(model: Model, truss: Truss, solution: Solution) {
   rests = all_rests(model, truss)
@@ -208,26 +127,6 @@ test "matches the model on many larger trusses of each kind" {
 // Without one of its ties this is a mechanism, though floats leave it a pivot of over 1e-9.
 expect compare(larger_truss(3868614001)) == :some_slack
 
-// Returns the most that any member turns, wherever the truss rests.
-fn furthest_turn(model: Model, truss: Truss) -> F64 {
-  var furthest = 0.0
-  for rest in all_rests(model, truss) {
-    for member in truss.members {
-      span = member.span
-      var across = 0.0
-      for at, (joint, axis) in model.unknowns {
-        part = rest.movements[at] * [-span.y, span.x][axis]
-        if joint == member.to { across += part }
-        if joint == member.from { across -= part }
-      }
-
-      furthest = max(furthest, across.abs() / span.length_squared())
-    }
-  }
-
-  furthest
-}
-
 // Scales the loads to just either side of the limit on turning. Returns whether there's play.
 fn compare_turning(truss: Truss) -> Bool {
   :stands(solution) = solve(truss) else return false
@@ -256,135 +155,6 @@ test "many trusses move too far just when they do at some end of their play" {
   expect seeds.count(seed => compare_turning(larger_truss(seed))) >= 10
 }
 
-// A member's part in the sum that README.md gives for steadiness. It adds `along` times the square
-// of its stretch, and `across` times the square of its shift. Each list has a weight for each
-// unknown.
-data Spring { stretch: List<F64>, shift: List<F64>, along: F64, across: F64, is_idle_tie: Bool }
-
-fn Model.springs(self, truss: Truss, forces: [F64]) -> List<Spring> {
-  List.filled_by(truss.members.size, index => {
-    member = truss.members[index]
-    span = member.span
-    length = span.length()
-    signs = @unknowns.map(((joint, _)) => if joint == member.to {
-      1.0
-    } else if joint == member.from {
-      -1.0
-    } else {
-      0.0
-    })
-
-    axes = @unknowns.map(unknown => unknown.1)
-    Spring {
-      stretch: List.filled_by(axes.size, at => signs[at] * [span.x, span.y][axes[at]] / length),
-      shift: List.filled_by(axes.size, at => signs[at] * [-span.y, span.x][axes[at]] / length),
-      along: member.section.material.modulus * member.section.area / length,
-      across: 10.0 * forces[index] / length,
-      is_idle_tie: member.kind == :tie and forces[index] == 0.0,
-    }
-  })
-}
-
-fn sum_for(springs: [Spring], movement: [F64]) -> F64 {
-  springs.sum(spring => {
-    (stretch, shift) = (math.dot(spring.stretch, movement), math.dot(spring.shift, movement))
-    along = if spring.is_idle_tie and stretch < 0.0 { 0.0 } else { spring.along }
-    along * stretch * stretch + spring.across * shift * shift
-  })
-}
-
-// Writes the sum out as a full matrix, with each idle tie counted both ways, at its own share.
-fn matrix_for(springs: [Spring], size: Size, idle_shares: [F64]) -> List<List<F64>> {
-  var rows = List.filled(size, List.filled(size, 0.0)), shares = idle_shares.reversed()
-  for spring in springs {
-    share = if spring.is_idle_tie { shares.pop() else panic("each has a share") } else { 1.0 }
-    for i in 0..size {
-      if spring.stretch[i] == 0.0 and spring.shift[i] == 0.0 { continue }
-      for j in 0..size {
-        rows[i][j] += share * spring.along * spring.stretch[i] * spring.stretch[j]
-          + spring.across * spring.shift[i] * spring.shift[j]
-      }
-    }
-  }
-
-  rows
-}
-
-fn has_positive_pivots(take rows: List<List<F64>>) -> Bool {
-  for pivot in 0..rows.size {
-    if rows[pivot][pivot] <= 0.0 { return false }
-    for i in pivot + 1..rows.size {
-      share = rows[i][pivot] / rows[pivot][pivot]
-      for j in pivot..rows.size { rows[i][j] -= share * rows[pivot][j] }
-    }
-  }
-
-  true
-}
-
-// Returns the eigenvectors of a symmetric matrix, by Jacobi's rotations.
-fn modes(take rows: List<List<F64>>) -> List<List<F64>> {
-  size = rows.size
-  var found = List.filled_by(size, i => List.filled_by(size, j => if i == j { 1.0 } else { 0.0 }))
-  var has_turned = true
-  while has_turned {
-    has_turned = false
-    for i in 0..size {
-      for j in 0..i {
-        if rows[i][j].abs() <= 1e-13 * (rows[i][i].abs() + rows[j][j].abs()) { continue }
-        angle = (2.0 * rows[i][j] / (rows[i][i] - rows[j][j])).atan() / 2.0
-        (cos, sin) = (angle.cos(), angle.sin())
-        for k in 0..size {
-          (rows[i][k], rows[j][k]) = turned(rows[i][k], rows[j][k], cos, sin)
-          (found[i][k], found[j][k]) = turned(found[i][k], found[j][k], cos, sin)
-        }
-
-        for edit row in rows { (row[i], row[j]) = turned(row[i], row[j], cos, sin) }
-        (rows[i][j], rows[j][i]) = (0.0, 0.0)
-        has_turned = true
-      }
-    }
-  }
-
-  found
-}
-
-fn turned(a: F64, b: F64, cos: F64, sin: F64) -> (F64, F64) {
-  (cos * a + sin * b, cos * b - sin * a)
-}
-
-// Returns true if the sum is above zero for every movement. Of the movements of one size, that with
-// the least sum is a mode of the frame without the ties that it shortens. So this tries the modes
-// for each choice of idle ties.
-fn Model.is_steady(self, truss: Truss, forces: [F64]) -> Bool {
-  springs = @springs(truss, forces)
-  idle_count = springs.count(spring => spring.is_idle_tie)
-  for choice in 0..1 << idle_count {
-    rows =
-      matrix_for(springs, @unknowns.size, List.filled_by(idle_count, at => F64((choice >> at) & 1)))
-    if has_positive_pivots(rows) { continue }
-    for mode in modes(rows) {
-      if min(sum_for(springs, mode), sum_for(springs, mode.map(part => -part))) <= 0.0 {
-        return false
-      }
-    }
-  }
-
-  true
-}
-
-// With more than ten idle ties, a frame only has to fail if it does with each at half, both ways.
-fn Model.is_steady_at_half(self, truss: Truss, forces: [F64]) -> Bool {
-  springs = @springs(truss, forces)
-  halves = springs.filter(spring => spring.is_idle_tie).map(_ => 0.5)
-  has_positive_pivots(matrix_for(springs, @unknowns.size, halves))
-}
-
-fn Model.may_pass(self, truss: Truss, forces: [F64]) -> Bool {
-  if truss.idle_ties(forces).size <= 10 { return @is_steady(truss, forces) }
-  @is_steady_at_half(truss, forces)
-}
-
 // Scales the loads to just either side of where the check of steadiness changes its answer, with
 // members that are too strong to fail. The model has to agree on both sides. Returns whether that
 // limit comes before the one on turning, and so decides the verdict.
@@ -393,7 +163,7 @@ fn compare_steadiness(truss: Truss) -> Bool {
   (model, forces) = (Model(truss), solution.response.forces)
   var steady = 1e-12, unsteady = 1e6
   if is_steady(truss, times(forces, unsteady)) {
-    expect model.may_pass(truss, times(forces, unsteady))
+    expect springs.may_pass(model, truss, times(forces, unsteady))
     return false
   }
 
@@ -402,8 +172,8 @@ fn compare_steadiness(truss: Truss) -> Bool {
     if is_steady(truss, times(forces, middle)) { steady = middle } else { unsteady = middle }
   }
 
-  expect model.may_pass(truss, times(forces, 0.9999 * steady))
-  expect not model.is_steady(truss, times(forces, 1.0001 * unsteady))
+  expect springs.may_pass(model, truss, times(forces, 0.9999 * steady))
+  expect not springs.is_steady(model, truss, times(forces, 1.0001 * unsteady))
 
   var decides = true
   for (scale, verdict) in [
