@@ -3,8 +3,7 @@
 // - rests.tests finds where the truss rests.
 // - springs.tests decides whether it's steady.
 //
-// They're written from README.md, and repeat the solver's work on purpose. Keep them independent of
-// it.
+// They repeat the solver's work on purpose, so keep them independent of it.
 import ../solve { MovingJoint }
 import ../truss { Truss }
 
