@@ -1,12 +1,12 @@
-// Solves (AᵀA + ridge² I) x = b, for a matrix A whose rows each have a few nearby columns.
+// Solves (AᵀA + ridge² I) x = b, for a matrix A whose rows are gauges with a few nearby columns.
 //
-// It rotates A's rows into a triangle R with the same RᵀR, and never forms AᵀA. Forming it would
+// It rotates the gauges into a triangle R with the same RᵀR, and never forms AᵀA. Forming it would
 // square A's small numbers, and a slender truss could no longer be told from a mechanism.
 import math
 
 pub data Term { column: Size, value: F64 }
 
-// A row that measures a motion, such as a member's stretch.
+// A weighted sum of a motion's columns, which measures something such as a member's stretch.
 pub type Gauge = List<Term>
 
 pub fn read(gauge: Gauge, motion: [F64]) -> F64 {
@@ -20,27 +20,28 @@ pub fn add(edit forces: List<F64>, gauge: Gauge, force: F64) {
 // Each row of R starts at the diagonal, and leaves off the zeros at its end.
 pub type Factor { rows: List<List<F64>> }
 
-// Each row's terms have to be in order of their columns. With no ridge, A's columns have to be
+// Each gauge's terms have to be in order of their columns. With no ridge, A's columns have to be
 // independent, or `solve` returns numbers that aren't finite.
-pub fn Factor.new(column_count: Size, take rows: List<List<Term>>, ridge: F64) -> Factor {
+pub fn Factor.new(column_count: Size, take gauges: List<Gauge>, ridge: F64) -> Factor {
   var factor = Factor { rows: List.filled(column_count, [ridge]) }
-  rows.retain(row => not row.is_empty())
+  gauges.retain(gauge => not gauge.is_empty())
 
   // In this order, no row spreads past the last column that has been seen so far.
-  rows.sort_by(row => row[0].column)
+  gauges.sort_by(gauge => gauge[0].column)
   var end = 0
-  for row in rows {
-    start = row[0].column
-    end = max(end, row[row.size - 1].column + 1)
-    var dense = List.filled(end - start, 0.0)
-    for term in row { dense[term.column - start] = term.value }
-    factor.add_row(start, dense)
+  for gauge in gauges {
+    start = gauge[0].column
+    end = max(end, gauge[gauge.size - 1].column + 1)
+    var row = List.filled(end - start, 0.0)
+    for term in gauge { row[term.column - start] = term.value }
+    factor.add_row(start, row)
   }
 
   factor
 }
 
-// The row has to reach at least as far as any that was added before it.
+// The row has a number for each column from `start`. It has to reach at least as far as any that
+// was added before it.
 pub fn Factor.add_row(edit self, start: Size, take row: List<F64>) {
   for at in 0..row.size { rotate_into(edit @rows[start + at], edit row[at..]) }
 }

@@ -1,7 +1,7 @@
 type Entry = Int where -5 <= it <= 5
 
-fn sparse(row: [Entry]) -> List<Term> {
-  var terms = List<Term>()
+fn sparse(row: [Entry]) -> Gauge {
+  var terms: Gauge = []
   for column, value in row {
     if value != 0 { terms.push(Term { column, value: F64(value) }) }
   }
@@ -24,11 +24,11 @@ test "solving undoes multiplying" (matrix: List<[Entry; 6]>, answer: [Entry; 6])
 
 test "columns that are nearly the same are still told apart" {
   // In floats, AᵀA would round to a singular matrix here.
-  rows: List<List<Term>> = [
+  gauges: List<Gauge> = [
     [Term { column: 0, value: 1.0 }, Term { column: 1, value: 1.0 }],
     [Term { column: 1, value: 1e-10 }],
   ]
-  solved = Factor(2, rows, 0.0).solve([0.0, 1e-20])
+  solved = Factor(2, gauges, 0.0).solve([0.0, 1e-20])
   expect solved[0].is_near(-1.0, 1e-9) and solved[1].is_near(1.0, 1e-9)
 }
 

@@ -2,7 +2,7 @@
 // small, so every member keeps the direction that it was drawn with.
 import random
 import vectors { Vec2 }
-import ./band { Factor, Term }
+import ./band { Factor, Gauge, Term }
 import ./drift { Gauges }
 import ./ordering
 import ./squares { Squares }
@@ -26,10 +26,12 @@ pub type Axis = x | y
 // One way in which one joint can move.
 pub data Freedom { joint: Size, axis: Axis }
 
-// The direction is a unit vector.
+// A member as the solver keeps it. Its direction and stiffness each take a square root to work out,
+// and settling needs them at every step, so they're stored. It has no name, so a frame copies
+// cheaply.
 data Link { from: Size, to: Size, direction: Vector, stiffness: F64 }
 
-// A freedom's position in `freedoms` is its column in the matrices.
+// A freedom's index in `freedoms` is its column in the matrices.
 pub type Frame { joint_count: Size, links: List<Link>, pub readonly freedoms: List<Freedom> }
 
 pub fn Frame.new(truss: Truss) -> Frame {
@@ -82,7 +84,7 @@ pub fn Frame.free_motion(self, is_in_place: [Bool]) -> List<Vector>? {
 pub fn Frame.slackening_motion(self, ties: [Size], loads: [Vector]) -> List<Vector>? {
   parts = @freedoms.map(freedom => freedom.part_of(loads))
   largest = largest_magnitude(parts)
-  var against_loads = List<Term>()
+  var against_loads: Gauge = []
   for column, part in parts {
     if part != 0.0 { against_loads.push(Term { column, value: -part / largest }) }
   }
@@ -91,9 +93,8 @@ pub fn Frame.slackening_motion(self, ties: [Size], loads: [Vector]) -> List<Vect
   for tie in ties { is_tie[tie] = true }
   gauges = Gauges {
     column_count: @freedoms.size,
-    fixed: @rows((member, direction) => if is_tie[member] { Vec2.zero() } else { direction }),
-    one_way: @rows((member, direction) => if is_tie[member] { direction } else { Vec2.zero() })
-      + [against_loads],
+    fixed: @stretch_gauges(member => if is_tie[member] { 0.0 } else { 1.0 }),
+    one_way: @stretch_gauges(member => if is_tie[member] { 1.0 } else { 0.0 }) + [against_loads],
   }
 
   @as_motion(try gauges.drift())
@@ -104,7 +105,7 @@ fn Frame.as_motion(self, by_column: [F64]) -> List<Vector> {
   @by_joint(by_column.map(part => part / size))
 }
 
-// Returns how much longer the movements make this member.
+// Returns just what `Member.stretch` would, from the stored direction.
 pub fn Frame.stretch(self, member: Size, movements: [Vector]) -> F64 {
   link = @links[member]
   link.direction.dot(movements[link.to] - movements[link.from])
@@ -190,46 +191,53 @@ pub fn Frame.resists_every_motion(self, along: [F64], across: [F64], one_way: [S
   for member in one_way { swap(edit both_ways[member], edit outward[member]) }
   Squares {
     column_count: @freedoms.size,
-    added: @rows((member, direction) => direction.scale(both_ways[member].sqrt()))
-      + @rows((member, direction) => shift_gauge(direction, across[member])),
-    one_way: @rows((member, direction) => direction.scale(outward[member].sqrt())),
-    subtracted: @rows((member, direction) => shift_gauge(direction, -across[member])),
+    added: @stretch_gauges(member => both_ways[member].sqrt())
+      + @shift_gauges(member => max(across[member], 0.0).sqrt()),
+    one_way: @stretch_gauges(member => outward[member].sqrt()),
+    subtracted: @shift_gauges(member => max(-across[member], 0.0).sqrt()),
   }.is_always_positive()
-}
-
-// This is zero unless the stiffness is positive.
-fn shift_gauge(direction: Vector, stiffness: F64) -> Vector {
-  direction.perpendicular().scale(max(stiffness, 0.0).sqrt())
 }
 
 // Factors the matrix that turns movements into each member's stretch times its weight.
 fn Frame.factor(self, weight_of: fn(Int) -> F64, ridge: F64) -> Factor {
-  Factor(@freedoms.size, @rows((member, direction) => direction.scale(weight_of(member))), ridge)
+  Factor(@freedoms.size, @stretch_gauges(weight_of), ridge)
 }
 
-// Returns a row for each member whose gauge isn't zero. It turns movements into the dot product of
-// that gauge and the movement of one end relative to the other.
-fn Frame.rows(self, gauge_of: fn(Int, Vector) -> Vector) -> List<List<Term>> {
+// Returns a gauge for each member whose weight isn't zero, which reads its stretch times that
+// weight.
+fn Frame.stretch_gauges(self, weight_of: fn(Int) -> F64) -> List<Gauge> {
+  @gauges((member, direction) => direction.scale(weight_of(member)))
+}
+
+// Returns the same for each member's shift, which is how far one end moves across it, relative to
+// the other.
+fn Frame.shift_gauges(self, weight_of: fn(Int) -> F64) -> List<Gauge> {
+  @gauges((member, direction) => direction.perpendicular().scale(weight_of(member)))
+}
+
+// Returns a gauge for each member whose weights in x and y aren't both zero. It reads their dot
+// product with the movement of one end relative to the other.
+fn Frame.gauges(self, weights_of: fn(Int, Vector) -> Vector) -> List<Gauge> {
   var columns: List<[Size?; 2]> = List.filled(@joint_count, [none, none])
   for column, freedom in @freedoms { columns[freedom.joint][Int(freedom.axis)] = column }
 
-  var rows = List<List<Term>>()
+  var gauges = List<Gauge>()
   for member, link in @links {
-    gauge = gauge_of(member, link.direction)
-    if gauge == Vec2.zero() { continue }
-    var row = List<Term>()
+    weights = weights_of(member, link.direction)
+    if weights == Vec2.zero() { continue }
+    var gauge: Gauge = []
     for (joint, sign) in [(link.from, -1.0), (link.to, 1.0)] {
       for axis in 0..2 {
         column = columns[joint][axis] else continue
-        row.push(Term { column, value: sign * gauge.component(axis) })
+        gauge.push(Term { column, value: sign * weights.component(axis) })
       }
     }
 
-    row.sort_by(term => term.column)
-    rows.push(row)
+    gauge.sort_by(term => term.column)
+    gauges.push(gauge)
   }
 
-  rows
+  gauges
 }
 
 fn Frame.by_joint(self, by_column: [F64]) -> List<Vector> {
