@@ -1,9 +1,10 @@
-// Finds a motion that keeps some gauges at zero and takes others no higher, however nearly the
-// gauges depend on each other.
+// Finds a motion that keeps some gauges at zero, takes others no higher and doesn't go against the
+// loads, however nearly the gauges depend on each other.
 //
-// Each one-way gauge gets a pull that fades as its gap opens, with pull * gap = 1, and every column
-// is tethered by a very weak spring. So no force is ever large, and no gauge has to be switched on
-// or off. A free motion drifts until the tethers stop it, much further than any other can.
+// Each gauge that may not rise gets a pull that fades as its gap opens, with pull * gap = 1, and
+// every column is tethered by a very weak spring. So no force is ever large, and no gauge has to be
+// switched on or off. A free motion drifts until the tethers stop it, much further than any other
+// can.
 import math
 import ./band { Factor, Gauge, Term, add, read }
 
@@ -24,10 +25,21 @@ const step_share = 0.9
 // It takes some 5 to 50 steps. If rounding keeps it from settling, the motion so far is judged.
 const most_steps = 200
 
-// The last of the one-way gauges may have terms in any columns. The rest have to suit a `Factor`.
-pub data Gauges { column_count: Size, fixed: List<Gauge>, one_way: List<Gauge> }
+// `fixed` and `capped` have to suit a `Factor`.
+pub data Limits {
+  column_count: Size,
+  fixed: List<Gauge>,    // These have to stay at zero.
+  capped: List<Gauge>,   // These may fall, but not rise.
+  against_loads: Gauge,  // This may not rise either, and may have terms in any columns.
+}
 
-// A one-way gauge's reading is its pull less its gap. Both are always above zero.
+// Returns the readings that may not rise: the capped gauges', and then that against the loads.
+fn Limits.rises(self, motion: [F64]) -> List<F64> {
+  @capped.map(gauge => read(gauge, motion)) + [read(@against_loads, motion)]
+}
+
+// There's one for each of `rises`, in the same order. That reading is its pull less its gap, and
+// both are always above zero.
 data Tension { pull: F64 = 1.0, gap: F64 = 1.0 }
 
 // A small change in the reading changes the pull by `shortfall` plus `stiffness` times that change.
@@ -35,8 +47,8 @@ fn Tension.stiffness(self) -> F64 { @pull / (@pull + @gap) }
 fn Tension.shortfall(self) -> F64 { (1.0 - @pull * @gap) / (@pull + @gap) }
 
 // Returns a motion that opens every gap that can open freely, or none if no gap can.
-pub fn Gauges.drift(self) -> List<F64>? {
-  var place = List.filled(@column_count, 0.0), tensions = @one_way.map(_ => Tension {})
+pub fn Limits.drift(self) -> List<F64>? {
+  var place = List.filled(@column_count, 0.0), tensions = List.filled(@capped.size + 1, Tension {})
   for _ in 0..most_steps {
     @step(edit place, edit tensions)
     if tensions.all(tension => (tension.pull * tension.gap).is_near(1.0, 0.01)) { break }
@@ -48,8 +60,8 @@ pub fn Gauges.drift(self) -> List<F64>? {
   tethered = place.map(part => part * tether * tether)
   var has_closed_wide = false
   loop {
-    motion = @respond(tensions, tethered, 0.0)
-    excess = @one_way.map(gauge => max(read(gauge, motion), 0.0))
+    motion = @respond(tensions, tethered, loads_pull: 0.0)
+    excess = @rises(motion).map(rise => max(rise, 0.0))
     stray = norm(@fixed.map(gauge => read(gauge, motion)) + excess)
     if stray < stray_share * norm(motion) {
       return if has_closed_wide { place } else { motion }
@@ -69,17 +81,16 @@ pub fn Gauges.drift(self) -> List<F64>? {
 }
 
 // Takes one of Newton's steps toward balance, or as much of it as keeps pulls and gaps above zero.
-fn Gauges.step(self, edit place: List<F64>, edit tensions: List<Tension>) {
+fn Limits.step(self, edit place: List<F64>, edit tensions: List<Tension>) {
   var unbalanced = place.map(part => -part * tether * tether)
   for gauge in @fixed { add(edit unbalanced, gauge, -read(gauge, place)) }
   pulls = tensions.map(tension => tension.pull + tension.shortfall())
-  last = @one_way.size - 1
-  for at in 0..last { add(edit unbalanced, @one_way[at], -pulls[at]) }
-  path = @respond(tensions, unbalanced, pulls[last])
+  for at, gauge in @capped { add(edit unbalanced, gauge, -pulls[at]) }
+  path = @respond(tensions, unbalanced, loads_pull: pulls[@capped.size])
 
   var changes = List<Tension>(), share = 1.0
-  for at, tension in tensions {
-    rise = read(@one_way[at], path)
+  for at, rise in @rises(path) {
+    tension = tensions[at]
     change = Tension {
       pull: tension.shortfall() + rise * tension.stiffness(),
       gap: tension.shortfall() - rise * tension.gap / (tension.pull + tension.gap),
@@ -97,22 +108,21 @@ fn Gauges.step(self, edit place: List<F64>, edit tensions: List<Tension>) {
   }
 }
 
-// Returns the movement that balances the forces, and `last_pull` on the last gauge. That gauge
-// would fill the band, so it's solved for separately, by Sherman and Morrison's formula.
-fn Gauges.respond(self, tensions: [Tension], forces: [F64], last_pull: F64) -> List<F64> {
-  last = @one_way.size - 1
-  weighted = List.filled_by(last, at => {
+// Returns the movement that balances the forces, and `loads_pull` on the gauge against the loads.
+// That gauge would fill the band, so it's solved for separately, by Sherman and Morrison's formula.
+fn Limits.respond(self, tensions: [Tension], forces: [F64], loads_pull: F64) -> List<F64> {
+  weighted = List.filled_by(@capped.size, at => {
     weight = tensions[at].stiffness().sqrt()
-    @one_way[at].map(term => Term { ..term, value: weight * term.value })
+    @capped[at].map(term => Term { ..term, value: weight * term.value })
   })
 
   factor = Factor(@column_count, @fixed + weighted, tether)
-  gauge = @one_way[last]
+  gauge = @against_loads
   var unit_pull = List.filled(@column_count, 0.0)
   add(edit unit_pull, gauge, 1.0)
   (movement, give) = (factor.solve(forces), factor.solve(unit_pull))
-  stiffness = tensions[last].stiffness()
-  pull = (last_pull + stiffness * read(gauge, movement)) / (1.0 + stiffness * read(gauge, give))
+  stiffness = tensions[@capped.size].stiffness()
+  pull = (loads_pull + stiffness * read(gauge, movement)) / (1.0 + stiffness * read(gauge, give))
   List.filled_by(@column_count, column => movement[column] - pull * give[column])
 }
 

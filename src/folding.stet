@@ -64,7 +64,7 @@ fn Folding.follow(edit self, truss: Truss, motion: [Vector]) -> Bool {
 
   if largest != 1.0 { return false }
 
-  var squares = 0.0, is_one_way = false, slackened = List<Size>()
+  var squares = 0.0, shortens_tie = false, slackened = List<Size>()
   for index, member in truss.members {
     stretch = @directions[index].dot(motion[member.to] - motion[member.from])
     if member.kind == :bar {
@@ -72,7 +72,7 @@ fn Folding.follow(edit self, truss: Truss, motion: [Vector]) -> Bool {
     } else if not @is_slack[index] {
       excess = max(stretch - tie_give, 0.0)
       squares += excess * excess
-      is_one_way = is_one_way or stretch < -tie_give
+      shortens_tie = shortens_tie or stretch < -tie_give
       if stretch < -least_shortening { slackened.push(index) }
     }
   }
@@ -81,7 +81,7 @@ fn Folding.follow(edit self, truss: Truss, motion: [Vector]) -> Bool {
 
   // The loads can't resist a motion that could as well go the other way.
   (work, noise) = work_of_loads(truss, motion)
-  if is_one_way and not @is_driven and not work >= -noise { return false }
+  if shortens_tie and not @is_driven and not work >= -noise { return false }
 
   @is_driven = @is_driven or work.abs() > noise
   for tie in slackened { @is_slack[tie] = true }

@@ -3,7 +3,7 @@
 import random
 import vectors { Vec2 }
 import ./band { Factor, Gauge, Term }
-import ./drift { Gauges }
+import ./drift { Limits }
 import ./ordering
 import ./squares { Squares }
 import ./truss { Response, Truss, Vector, largest_magnitude }
@@ -91,13 +91,14 @@ pub fn Frame.slackening_motion(self, ties: [Size], loads: [Vector]) -> List<Vect
 
   var is_tie = @links.map(_ => false)
   for tie in ties { is_tie[tie] = true }
-  gauges = Gauges {
+  limits = Limits {
     column_count: @freedoms.size,
     fixed: @stretch_gauges(member => if is_tie[member] { 0.0 } else { 1.0 }),
-    one_way: @stretch_gauges(member => if is_tie[member] { 1.0 } else { 0.0 }) + [against_loads],
+    capped: @stretch_gauges(member => if is_tie[member] { 1.0 } else { 0.0 }),
+    against_loads,
   }
 
-  @as_motion(try gauges.drift())
+  @as_motion(try limits.drift())
 }
 
 fn Frame.as_motion(self, by_column: [F64]) -> List<Vector> {

@@ -110,8 +110,8 @@ pub fn Motions.edges(self) -> List<List<Integer>> {
     choices += held
   }
 
-  one_way = Set.of(choices.flat_map(choice => choice.basis)).keys()
-  (one_way + one_way.map(motion => motion.map(part => part.neg()))).filter(
+  candidates = Set.of(choices.flat_map(choice => choice.basis)).keys()
+  (candidates + candidates.map(motion => motion.map(part => part.neg()))).filter(
     motion => @limits.all(limit => dot(limit, motion).sign() <= 0)
   )
 }
