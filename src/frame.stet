@@ -5,7 +5,6 @@ import vectors { Vec2 }
 import ./band { Factor, Gauge, Term }
 import ./drift { Limits }
 import ./ordering
-import ./squares { Squares }
 import ./truss { Response, Truss, Vector, largest_magnitude }
 
 // A motion is free if it stretches the members by no more than about this share of its own size.
@@ -184,21 +183,6 @@ fn Link.pull(self, edit loads: [Vector], force: F64) {
   loads[@to] -= @direction.scale(force)
 }
 
-// Returns true if every movement gives a sum above zero, where each member adds `along` times the
-// square of its stretch, and `across` times the square of its shift. Only `across` may be negative.
-// The members in `one_way` add nothing for a stretch that's negative.
-pub fn Frame.resists_every_motion(self, along: [F64], across: [F64], one_way: [Size]) -> Bool {
-  var both_ways = copy along, outward = along.map(_ => 0.0)
-  for member in one_way { swap(edit both_ways[member], edit outward[member]) }
-  Squares {
-    column_count: @freedoms.size,
-    added: @stretch_gauges(member => both_ways[member].sqrt())
-      + @shift_gauges(member => max(across[member], 0.0).sqrt()),
-    one_way: @stretch_gauges(member => outward[member].sqrt()),
-    subtracted: @shift_gauges(member => max(-across[member], 0.0).sqrt()),
-  }.is_always_positive()
-}
-
 // Factors the matrix that turns movements into each member's stretch times its weight.
 fn Frame.factor(self, weight_of: fn(Int) -> F64, ridge: F64) -> Factor {
   Factor(@freedoms.size, @stretch_gauges(weight_of), ridge)
@@ -206,13 +190,13 @@ fn Frame.factor(self, weight_of: fn(Int) -> F64, ridge: F64) -> Factor {
 
 // Returns a gauge for each member whose weight isn't zero, which reads its stretch times that
 // weight.
-fn Frame.stretch_gauges(self, weight_of: fn(Int) -> F64) -> List<Gauge> {
+pub fn Frame.stretch_gauges(self, weight_of: fn(Int) -> F64) -> List<Gauge> {
   @gauges((member, direction) => direction.scale(weight_of(member)))
 }
 
 // Returns the same for each member's shift, which is how far one end moves across it, relative to
 // the other.
-fn Frame.shift_gauges(self, weight_of: fn(Int) -> F64) -> List<Gauge> {
+pub fn Frame.shift_gauges(self, weight_of: fn(Int) -> F64) -> List<Gauge> {
   @gauges((member, direction) => direction.perpendicular().scale(weight_of(member)))
 }
 

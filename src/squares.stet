@@ -9,24 +9,18 @@
 import math
 import ./band { Factor, Gauge, add, read }
 
-// The time doubles with each one-way gauge.
-pub const most_one_way = 10
-
-pub data Squares {
+// There may be up to n one-way gauges. The time doubles with each.
+pub data Squares<n> {
   column_count: Size,
   added: List<Gauge>,
   one_way: List<Gauge>,
   subtracted: List<Gauge>,
-} where one_way.size <= most_one_way
-
-// A number for each one-way gauge, and then zeros.
-type Parts = [F64; most_one_way]
-const zeros: Parts = [0.0; most_one_way]
+} where one_way.size <= n
 
 // A choice of slacks, with its motion. Its sum is the squares in `added` less those in
 // `subtracted`. They're kept apart, so that a slight resistance isn't rounded away beside a firm
-// one.
-data Trial { slacks: Parts, added: Parts, subtracted: Parts }
+// one. Each array has a number for each one-way gauge, and then zeros.
+data Trial<n> { slacks: [F64; n], added: [F64; n], subtracted: [F64; n] }
 
 pub fn Squares.is_always_positive(self) -> Bool {
   without_slack = Factor(@column_count, @added + @one_way, 0.0)
@@ -36,7 +30,7 @@ pub fn Squares.is_always_positive(self) -> Bool {
 }
 
 // Returns a trial for each one-way gauge, in which it has a slack of 1, and the others have none.
-fn Squares.unit_trials(self, without_slack: Factor) -> List<Trial> {
+fn Squares.unit_trials(self, without_slack: Factor) -> List<Trial<n>> {
   motions = @one_way.map(gauge => {
     var forces = List.filled(@column_count, 0.0)
     add(edit forces, gauge, -1.0)
@@ -55,7 +49,7 @@ fn Squares.unit_trials(self, without_slack: Factor) -> List<Trial> {
   }
 
   List.filled_by(count, at => {
-    var trial = Trial { slacks: zeros, added: zeros, subtracted: zeros }
+    var trial = Trial<n> { slacks: [0.0; n], added: [0.0; n], subtracted: [0.0; n] }
     trial.slacks[at] = 1.0
     for row in 0..=at {
       trial.added[row] = added.entry(row, at)
@@ -75,7 +69,7 @@ fn readings(gauge: Gauge, motions: [List<F64>]) -> List<F64> {
 // Take such a mix with as few slacks as can be. Without any one of them, the rest give a sum above
 // zero whatever their signs. So eliminating them in order finds it, with only the last pivot at or
 // below zero. This tries every set of slacks in that way.
-fn can_fall(trials: [Trial]) -> Bool {
+fn can_fall<n>(trials: [Trial<n>]) -> Bool {
   for at, trial in trials {
     sum = trial.dot(trial)
     if sum > 0.0 {
@@ -89,12 +83,12 @@ fn can_fall(trials: [Trial]) -> Bool {
   false
 }
 
-fn Trial.dot(self, other: Trial) -> F64 {
+fn Trial.dot(self, other: Trial<n>) -> F64 {
   math.dot(@added, other.added) - math.dot(@subtracted, other.subtracted)
 }
 
-fn Trial.less(take self, other: Trial, share: F64) -> Trial {
-  for at in 0..most_one_way {
+fn Trial.less(take self, other: Trial<n>, share: F64) -> Trial<n> {
+  for at in 0..n {
     @slacks[at] -= share * other.slacks[at]
     @added[at] -= share * other.added[at]
     @subtracted[at] -= share * other.subtracted[at]
