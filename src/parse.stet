@@ -244,6 +244,13 @@ fn Draft.add_member(edit self, statement: Statement, kind: Kind) {
   @truss.members.push(member)
 }
 
+type Line { number: Int, text: Str }
+
+fn numbered_lines(text: Str) -> List<Line> {
+  lines = text.lines()
+  List.filled_by(lines.size, index => Line { number: index + 1, text: lines[index] })
+}
+
 // Some editors start a new line at these, and others don't, so a load could hide in a comment.
 table doubtful_break(character: Char) -> Str? {
   '\u{b}'    => "U+000B (vertical tab)"
@@ -254,40 +261,34 @@ table doubtful_break(character: Char) -> Str? {
   else       => none
 }
 
-fn check_breaks(text: Str) {
-  var line = 1
-  for character in text.chars {
-    if character == '\n' { line += 1 }
+fn Line.check_breaks(self) {
+  for character in @text.chars {
     name = doubtful_break(character) else continue
     message = "{name} can pass for the end of a line, so it isn't allowed, even in a comment"
-    fail Mistake { line, message }
+    fail Mistake { line: @number, message }
   }
 }
 
-fn statements(text: Str) -> List<Statement> {
-  var found = List<Statement>()
-  for index, content in text.lines() {
-    line = index + 1
-    words = content.cut('#').0.words().list()
-    first = words.first() else continue
-    keyword = Keyword.from_name(first) else {
-      known = Keyword.all.map(keyword => keyword.name).join(", ")
-      fail Mistake { line, message: "`{first}` isn't one of {known}" }
-    }
-
-    found.push(Statement { line, keyword, words: copy words[1..] })
+// Returns none for a line that's blank or only has a comment.
+fn Line.statement(self) -> Statement? {
+  words = @text.cut('#').0.words().list()
+  first = try words.first()
+  keyword = Keyword.from_name(first) else {
+    known = Keyword.all.map(keyword => keyword.name).join(", ")
+    fail Mistake { line: @number, message: "`{first}` isn't one of {known}" }
   }
 
-  found
+  Statement { line: @number, keyword, words: copy words[1..] }
 }
 
 pub fn read_design(input: [u8]) -> Design {
   text = input.utf8() else fail Mistake { line: none, message: "the file isn't UTF-8 text" }
   plain = text.trim_prefix("\u{feff}").replace("\r\n", "\n").replace("\r", "\n")
-  check_breaks(plain)
+  lines = numbered_lines(plain)
+  for line in lines { line.check_breaks() }
 
   // Bars and ties sort as one kind, so that members keep the order that they have in the file.
-  var in_order = statements(plain)
+  var in_order = lines.filter_map(line => line.statement())
   in_order.sort_by(statement => min(Int(statement.keyword), Int(Keyword.bar)))
 
   var draft = Draft {
