@@ -1,7 +1,11 @@
 // Returns the span between the last two of these joints, which are on a diagonal.
 fn last_span(coordinates: [Text]) -> F64 {
   var drawing = Drawing()
-  for word in coordinates { drawing.add_joint(word, word) }
+  for word in coordinates {
+    coordinate = Coordinate.read(word) else panic("`{word}` should be a coordinate")
+    drawing.add_joint(coordinate, coordinate)
+  }
+
   span = drawing.span(coordinates.size - 2, coordinates.size - 1)
   expect span.x == span.y
   span.x

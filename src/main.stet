@@ -9,7 +9,7 @@ import ./combined { check_combinations }
 import ./loads { Design }
 import ./parse
 import ./report
-import ./truss { Truss }
+import ./truss { Truss, largest_number }
 
 // Checks a pin-jointed plane truss.
 data Options {
@@ -22,7 +22,7 @@ Options is cli.Cli {
   file as "FILE", only as "--only NAME", idle_below as "--idle-below FORCE"
 }
 
-type Force = F64 where 0.0 < it <= parse.largest_number, "has to be above zero, and at most 1e15"
+type Force = F64 where 0.0 < it <= largest_number, "has to be above zero, and at most 1e15"
 
 table Exit    | code: u8 {
   holds       | 0

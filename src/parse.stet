@@ -1,17 +1,14 @@
 // Reads a truss file, whose format README.md describes, and converts its units to m and kN.
 import math { pi }
 import vectors { vec2 }
-import ./drawing { Drawing }
+import ./drawing { Coordinate, Drawing }
 import ./loads { Combination, Design, Load, Share, loaded, own_weight }
-import ./truss { Joint, Kind, Material, Member, Section, Support, Truss }
+import ./truss {
+  Joint, Kind, Material, Member, Section, Support, Truss, largest_number, smallest_size,
+}
 
 // The line is none for a mistake in the file as a whole.
 pub data Mistake { line: Int?, message: Text }
-
-// These are far outside anything that's built. They keep the solver's products within a float's
-// range.
-pub const largest_number = 1e15
-const smallest_size = 1e-9
 
 const millimeter = 1e-3
 const megapascal = 1e3
@@ -38,10 +35,19 @@ fn Statement.wrong_form(self) -> Mistake {
   @mistake("expected `{@keyword.name} {@keyword.operands}`")
 }
 
+fn Statement.bad_number(self, word: Str) -> Mistake {
+  @mistake(
+    if word.to_float() is none { "`{word}` isn't a number" } else { "`{word}` is too large" }
+  )
+}
+
 fn Statement.number(self, word: Str) -> F64 {
-  number = word.to_float() else fail @mistake("`{word}` isn't a number")
-  if number.abs() > largest_number { fail @mistake("`{word}` is too large") }
-  number
+  if word.to_float() is some(number) and number.abs() <= largest_number { return number }
+  fail @bad_number(word)
+}
+
+fn Statement.coordinate(self, word: Str) -> Coordinate {
+  Coordinate.read(word) else fail @bad_number(word)
 }
 
 fn Statement.positive(self, word: Str) -> F64 {
@@ -136,10 +142,9 @@ fn Draft.add_section(edit self, statement: Statement) {
 fn Draft.add_joint(edit self, statement: Statement) {
   [name, x, y] = statement.words else fail statement.wrong_form()
   statement.check_new(@joint_positions, "joint", name)
-  for word in [x, y] { _ = statement.number(word) }
+  @drawing.add_joint(statement.coordinate(x), statement.coordinate(y))
   @joint_positions[name] = @truss.joints.size
   @truss.joints.push(Joint { name })
-  @drawing.add_joint(x, y)
 }
 
 fn Draft.add_support(edit self, statement: Statement) {

@@ -249,6 +249,23 @@ test "a number may be at its limit, but not past it" {
   expect read_truss("{sample}\n{outside}") fails Mistake { .. }
 }
 
+test "a coordinate is refused just when any other number would be" {
+  (word, fault) = each(
+    ("1e15", ""),
+    ("-1000000000000000.06", ""),  // As a float, this is at the limit.
+    ("1000000000000000.07", "is too large"),
+    ("-1e300", "is too large"),
+    ("1e999", "isn't a number"),
+    ("1e", "isn't a number"),
+  )
+  text = sample + each("\njoint C {word} 0", "\njoint C 0 {word}", "\nload A {word} 0")
+  if fault == "" {
+    expect read_truss(text) succeeds
+  } else {
+    expect read_truss(text) fails Mistake { line: 12, message: "`{word}` {fault}" }
+  }
+}
+
 test "the mistake that's reported is the first of the earliest kind" {
   expect read_truss("bar x\nload y\njoint first\njoint second") fails Mistake { line: 3, .. }
   expect read_truss("tie first\nbar second") fails Mistake { line: 1, .. }

@@ -1,6 +1,11 @@
 // A truss as the builder drew it. Lengths are in m and forces in kN, with x to the right and y up.
 import vectors { Vec2 }
 
+// The limits on a file's numbers are far outside anything that's built. They keep the solver's
+// products within a float's range.
+pub const largest_number = 1e15
+pub const smallest_size = 1e-9
+
 // In radians. Past this, a member's direction is too far from the drawing for the forces to be
 // right.
 const largest_turn = 0.05
