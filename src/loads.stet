@@ -13,7 +13,7 @@ const weight_rounding = 1e-9
 // `rounding` is the share of the force by which it may be off.
 pub data Load { joint: Size, force: Vector, rounding: F64 = F64.epsilon() }
 
-// `case` is a position in the design's list of cases.
+// `case` is an index in the design's list of cases.
 pub data Share { factor: F64, case: Size }
 
 pub data Combination { name: Text, shares: List<Share> }

@@ -57,8 +57,8 @@ fn Statement.positive(self, word: Str) -> F64 {
   number
 }
 
-fn Statement.look_up<T: Copy>(self, known: Map<Text, T>, what: Str, name: Str) -> T {
-  known.get(name) else fail @mistake("there's no {what} named `{name}`")
+fn Statement.index_of<T>(self, known: Map<Text, T>, what: Str, name: Str) -> Size {
+  known.position(name) else fail @mistake("there's no {what} named `{name}`")
 }
 
 fn Statement.check_new<T>(self, known: Map<Text, T>, what: Str, name: Str) {
@@ -98,58 +98,112 @@ fn Case.unused(self) -> Mistake {
   Mistake { line: @line, message: "no combination uses the case `{@name}`" }
 }
 
-type Weight { density: F64, case: Size? }
-
-// What has been read so far.
-type Draft {
+// The loads that have been read so far, with their cases and combinations.
+type Loading {
   has_combinations: Bool,
-  truss: Truss = Truss { joints: [], members: [] },
-  drawing: Drawing = Drawing(),
-  materials: Map<Text, Material> = Map(),
-  sections: Map<Text, Section> = Map(),
-  joint_positions: Map<Text, Size> = Map(),
-  member_positions: Map<Text, Size> = Map(),
-  materials_by_section: Map<Text, Text> = Map(),
-  weights_by_material: Map<Text, Weight> = Map(),
-  loads_without_case: List<Load> = [],
-  cases: List<Case> = [],
-  case_positions: Map<Text, Size> = Map(),
+  without_case: List<Load> = [],
+  cases: Map<Text, Case> = Map(),
   combinations: Map<Text, Combination> = Map(),
+}
+
+// Reads the words that end a load or a weight. Returns the index of the case that they name, which
+// is added if it's new, or none if they name no case.
+fn Loading.read_case(edit self, statement: Statement, what: Str, words: [Str]) -> Size? {
+  if words.size > 1 { fail statement.wrong_form() }
+  name = words.first() else {
+    if not @has_combinations { return none }
+    fail statement.mistake("{what} needs a case, since the file has combinations")
+  }
+
+  new_case = Case { name, line: statement.line }
+  if not @has_combinations { fail new_case.unused() }
+  index = @cases.position_or_insert(name, new_case)
+  edit case = @cases.value_at(index)
+  case.line = min(case.line, statement.line)
+  index
+}
+
+fn Loading.keep(edit self, case: Size?, loads: [Load]) {
+  match case {
+    some(index) => @cases.value_at(index).loads.extend(loads)
+    none => @without_case.extend(loads)
+  }
+}
+
+fn Loading.add_combination(edit self, statement: Statement) {
+  [name, _, _, ..] = statement.words else fail statement.wrong_form()
+  statement.check_new(@combinations, "combination", name)
+  var shares = List<Share>(), seen = Set<Size>()
+  for pair in statement.words[1..].chunks(2) {
+    [factor_word, case_name] = pair else fail statement.wrong_form()
+    factor = statement.number(factor_word)
+    case = statement.index_of(@cases, "case", case_name)
+    if not seen.add(case) {
+      fail statement.mistake("`{name}` has the case `{case_name}` twice")
+    }
+
+    @cases.value_at(case).is_used = true
+    shares.push(Share { factor, case })
+  }
+
+  @combinations[name] = Combination { name, shares }
+}
+
+fn Loading.check_all_used(self) {
+  unused = @cases.filter_map((_, case) => if case.is_used { none } else { case })
+  if unused.min_by(case => case.line) is some(first) { fail first.unused() }
+}
+
+type Weight { density: F64, case: Size? }
+type MaterialEntry { material: Material, weight: Weight? = none }
+type SectionEntry { section: Section, material_index: Size }
+
+// What has been read so far. A map keeps its entries in the order they were added, so a joint has
+// the same index here, in the drawing and in the truss.
+type Draft {
+  materials: Map<Text, MaterialEntry> = Map(),
+  sections: Map<Text, SectionEntry> = Map(),
+  joints: Map<Text, Joint> = Map(),
+  drawing: Drawing = Drawing(),
+  members: Map<Text, Member> = Map(),
+  loading: Loading,
 }
 
 fn Draft.add_material(edit self, statement: Statement) {
   [name, modulus, yield_stress] = statement.words else fail statement.wrong_form()
   statement.check_new(@materials, "material", name)
-  @materials[name] = Material {
+  material = Material {
     modulus: statement.positive(modulus) * gigapascal,
     yield_stress: statement.positive(yield_stress) * megapascal,
   }
+
+  @materials[name] = MaterialEntry { material }
 }
 
 fn Draft.add_section(edit self, statement: Statement) {
   [name, material_name, ..] = statement.words else fail statement.wrong_form()
   statement.check_new(@sections, "section", name)
-  material = statement.look_up(@materials, "material", material_name)
+  material_index = statement.index_of(@materials, "material", material_name)
   (area, inertia) = statement.shape(statement.words[2..])
-  @materials_by_section[name] = material_name
-  @sections[name] = Section {
-    material,
+  section = Section {
+    material: @materials.value_at(material_index).material,
     area: area * millimeter.powi(2),
     inertia: inertia * millimeter.powi(4),
   }
+
+  @sections[name] = SectionEntry { section, material_index }
 }
 
 fn Draft.add_joint(edit self, statement: Statement) {
   [name, x, y] = statement.words else fail statement.wrong_form()
-  statement.check_new(@joint_positions, "joint", name)
+  statement.check_new(@joints, "joint", name)
   @drawing.add_joint(statement.coordinate(x), statement.coordinate(y))
-  @joint_positions[name] = @truss.joints.size
-  @truss.joints.push(Joint { name })
+  @joints[name] = Joint { name }
 }
 
 fn Draft.add_support(edit self, statement: Statement) {
   [name, kind] = statement.words else fail statement.wrong_form()
-  edit joint = @truss.joints[statement.look_up(@joint_positions, "joint", name)]
+  edit joint = @joints.value_at(statement.index_of(@joints, "joint", name))
   if joint.support != :unsupported { fail statement.mistake("`{name}` already has a support") }
   joint.support = match kind {
     "pin" => Support.pin
@@ -161,92 +215,38 @@ fn Draft.add_support(edit self, statement: Statement) {
 
 fn Draft.add_load(edit self, statement: Statement) {
   [name, x, y, ..] = statement.words else fail statement.wrong_form()
-  joint = statement.look_up(@joint_positions, "joint", name)
+  joint = statement.index_of(@joints, "joint", name)
   force = vec2(statement.number(x), statement.number(y))
-  case = @read_case(statement, "the load on `{name}`", statement.words[3..])
-  @keep(case, [Load { joint, force }])
+  case = @loading.read_case(statement, "the load on `{name}`", statement.words[3..])
+  @loading.keep(case, [Load { joint, force }])
 }
 
 fn Draft.add_weight(edit self, statement: Statement) {
   [name, density, ..] = statement.words else fail statement.wrong_form()
-  _ = statement.look_up(@materials, "material", name)
-  if @weights_by_material.has(name) { fail statement.mistake("`{name}` already has a weight") }
-  weight = Weight {
+  edit entry = @materials.value_at(statement.index_of(@materials, "material", name))
+  if entry.weight is not none { fail statement.mistake("`{name}` already has a weight") }
+  entry.weight = Weight {
     density: statement.positive(density),
-    case: @read_case(statement, "the weight of `{name}`", statement.words[2..]),
+    case: @loading.read_case(statement, "the weight of `{name}`", statement.words[2..]),
   }
-
-  @weights_by_material[name] = weight
-}
-
-// Reads the words that end a load or a weight. Returns the position of the case that they name,
-// which is added if it's new, or none if they name no case.
-fn Draft.read_case(edit self, statement: Statement, what: Str, words: [Str]) -> Size? {
-  if words.size > 1 { fail statement.wrong_form() }
-  name = words.first() else {
-    if not @has_combinations { return none }
-    fail statement.mistake("{what} needs a case, since the file has combinations")
-  }
-
-  case = Case { name, line: statement.line }
-  if not @has_combinations { fail case.unused() }
-  position = @case_positions.get_or_insert(name, @cases.size)
-  if position == @cases.size { @cases.push(case) }
-  @cases[position].line = min(@cases[position].line, statement.line)
-  position
-}
-
-fn Draft.keep(edit self, case: Size?, loads: [Load]) {
-  match case {
-    some(position) => @cases[position].loads.extend(loads)
-    none => @loads_without_case.extend(loads)
-  }
-}
-
-fn Draft.add_combination(edit self, statement: Statement) {
-  [name, _, _, ..] = statement.words else fail statement.wrong_form()
-  statement.check_new(@combinations, "combination", name)
-  var shares = List<Share>(), seen = Set<Size>()
-  for pair in statement.words[1..].chunks(2) {
-    [factor_word, case_name] = pair else fail statement.wrong_form()
-    factor = statement.number(factor_word)
-    case = statement.look_up(@case_positions, "case", case_name)
-    if not seen.add(case) {
-      fail statement.mistake("`{name}` has the case `{case_name}` twice")
-    }
-
-    @cases[case].is_used = true
-    shares.push(Share { factor, case })
-  }
-
-  @combinations[name] = Combination { name, shares }
 }
 
 fn Draft.add_member(edit self, statement: Statement, kind: Kind) {
-  [name, from_name, to_name, section] = statement.words else fail statement.wrong_form()
-  statement.check_new(@member_positions, "member", name)
-  from = statement.look_up(@joint_positions, "joint", from_name)
-  to = statement.look_up(@joint_positions, "joint", to_name)
-  member = Member {
-    name,
-    kind,
-    from,
-    to,
-    span: @drawing.span(from, to),
-    section: statement.look_up(@sections, "section", section),
-  }
-
+  [name, from_name, to_name, section_name] = statement.words else fail statement.wrong_form()
+  statement.check_new(@members, "member", name)
+  from = statement.index_of(@joints, "joint", from_name)
+  to = statement.index_of(@joints, "joint", to_name)
+  entry = @sections.value_at(statement.index_of(@sections, "section", section_name))
+  member = Member { name, kind, from, to, span: @drawing.span(from, to), section: entry.section }
   if member.span.length() < smallest_size {
     fail statement.mistake("both ends of `{name}` are in the same place")
   }
 
-  material = @materials_by_section.get(section) else panic("each section has a material")
-  if @weights_by_material.get(material) is some(weight) {
-    @keep(weight.case, own_weight(member, weight.density))
+  if @materials.value_at(entry.material_index).weight is some(weight) {
+    @loading.keep(weight.case, own_weight(member, weight.density))
   }
 
-  @member_positions[name] = @truss.members.size
-  @truss.members.push(member)
+  @members[name] = member
 }
 
 type Line { number: Int, text: Str }
@@ -296,10 +296,8 @@ pub fn read_design(input: [u8]) -> Design {
   var in_order = lines.filter_map(line => line.statement())
   in_order.sort_by(statement => min(Int(statement.keyword), Int(Keyword.bar)))
 
-  var draft = Draft {
-    has_combinations: in_order.any(statement => statement.keyword == :combination),
-  }
-
+  has_combinations = in_order.any(statement => statement.keyword == :combination)
+  var draft = Draft { loading: Loading { has_combinations } }
   for statement in in_order {
     match statement.keyword {
       :material => draft.add_material(statement)
@@ -308,22 +306,21 @@ pub fn read_design(input: [u8]) -> Design {
       :support => draft.add_support(statement)
       :load => draft.add_load(statement)
       :weight => draft.add_weight(statement)
-      :combination => draft.add_combination(statement)
+      :combination => draft.loading.add_combination(statement)
       :bar => draft.add_member(statement, :bar)
       :tie => draft.add_member(statement, :tie)
     }
   }
 
-  unused = draft.cases.filter(case => not case.is_used)
-  if unused.min_by(case => case.line) is some(case) { fail case.unused() }
-
-  if draft.truss.members.is_empty() {
+  draft.loading.check_all_used()
+  if draft.members.is_empty() {
     fail Mistake { line: none, message: "there are no bars or ties" }
   }
 
+  truss = Truss { joints: draft.joints.values(), members: draft.members.values() }
   Design {
-    truss: loaded(draft.truss, draft.loads_without_case),
-    cases: draft.cases.map(case => case.loads),
-    combinations: draft.combinations.values(),
+    truss: loaded(truss, draft.loading.without_case),
+    cases: draft.loading.cases.map((_, case) => case.loads),
+    combinations: draft.loading.combinations.values(),
   }
 }

@@ -8,7 +8,7 @@ import ./truss { Member, Response, Truss, Vector, largest_magnitude }
 // In a motion whose largest part is 1, a smaller stretch than this is rounding error.
 const rounding_stretch = 1e-13
 
-// Each edge is a motion that slackens the tie at the same position in `taut`, and keeps the others
+// Each edge is a motion that slackens the tie at the same index in `taut`, and keeps the others
 // there taut. Its largest part is 1.
 type Corner {
   idle_ties: List<Size>,

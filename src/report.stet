@@ -76,7 +76,7 @@ fn least_margin(results: [MemberResult]) -> Text {
   "the least margin is {factor_text(factor)}, in {names([results[member].member.name])}"
 }
 
-// Returns the position of the first member with the least margin, and that margin.
+// Returns the index of the first member with the least margin, and that margin.
 fn weakest(results: [MemberResult]) -> (Size, F64)? {
   claim (result is none) == every row in results { row.margin is none }
   claim if result is some((member, factor)) {

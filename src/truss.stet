@@ -32,7 +32,7 @@ pub data Section { material: Material, area: F64, inertia: F64 }
 // A bar can push or pull. A tie can only pull.
 pub type Kind = bar | tie
 
-// `from` and `to` are positions in the truss's list of joints, and `span` leads from one to the
+// `from` and `to` are indexes in the truss's list of joints, and `span` leads from one to the
 // other.
 pub data Member { name: Text, kind: Kind, from: Size, to: Size, span: Vector, section: Section }
 
