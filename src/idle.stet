@@ -38,8 +38,9 @@ pub fn shown_members(rows: [MemberResult], idle_below: F64?) -> List<MemberResul
   rows.map(row => if counts_as_idle(row, idle_below) { as_idle(row) } else { row })
 }
 
-pub fn shown_envelopes(solved: [Solved], idle_below: F64?) -> List<Envelope> {
+pub fn shown_envelopes(solved: [Solved], found: [Envelope], idle_below: F64?) -> List<Envelope> {
   require not solved.is_empty()
+  proved require identical(found, envelopes(solved))
 
   // Every member appears once, in order. It's either shown as idle, with no less than its largest
   // force, or just as it was found.
@@ -63,7 +64,6 @@ pub fn shown_envelopes(solved: [Solved], idle_below: F64?) -> List<Envelope> {
       or every one in solved { not one.findings.members[member].is_overloaded() }
   }
 
-  found = envelopes(solved)
   List.filled_by(found.size, member => {
     is_idle = solved.all(one => counts_as_idle(one.findings.members[member], idle_below))
     if is_idle { as_idle_envelope(found[member]) } else { found[member] }

@@ -61,7 +61,10 @@ fn conclusion(results: [MemberResult], verdict: Verdict) -> Text {
   }
 
   match verdict {
-    :holds => "HOLDS: {least_margin(results)}.\n"
+    :holds => {
+      (member, factor) = weakest(results) else return holds_with_no_force
+      "HOLDS: {least_margin(results[member], factor)}.\n"
+    }
     :unsteady =>
       "FAILS: the frame as a whole may snap through or buckle, so these figures can't be trusted.\n"
     :overloaded(members) => "FAILS: overloaded members: {names(members)}.\n"
@@ -71,9 +74,10 @@ fn conclusion(results: [MemberResult], verdict: Verdict) -> Text {
   }
 }
 
-fn least_margin(results: [MemberResult]) -> Text {
-  (member, factor) = weakest(results) else return "no member carries a force"
-  "the least margin is {factor_text(factor)}, in {names([results[member].member.name])}"
+const holds_with_no_force = "HOLDS: no member carries a force.\n"
+
+fn least_margin(row: MemberResult, factor: F64) -> Text {
+  "the least margin is {factor_text(factor)}, in {names([row.member.name])}"
 }
 
 // Returns the index of the first member with the least margin, and that margin.
@@ -220,14 +224,15 @@ fn directions(moving: MovingJoint) -> Str {
 
 pub fn combined_answer(truss: Truss, solved: [Solved], idle_below: F64?) -> Text {
   // It begins with the table of members, and ends with the verdict on them all, as they were found.
-  claim result.starts_with(envelope_table(shown_envelopes(solved, idle_below)))
-  claim result.ends_with(combined_conclusion(solved))
+  claim result.starts_with(envelope_table(shown_envelopes(solved, envelopes(solved), idle_below)))
+  claim result.ends_with(combined_conclusion(solved, envelopes(solved)))
 
+  members = envelopes(solved)
   [
-    envelope_table(shown_envelopes(solved, idle_below)),
+    envelope_table(shown_envelopes(solved, members, idle_below)),
     support_table(truss, solved),
     solved.map(one => summary(truss, one)).join(""),
-    combined_conclusion(solved),
+    combined_conclusion(solved, members),
   ].join("\n")
 }
 
@@ -296,13 +301,13 @@ fn furthest_movement(truss: Truss, movements: [Vector]) -> Text {
   "It moves most at {names([truss.joints[joint].name])}, by {distance} mm.\n"
 }
 
-fn combined_conclusion(solved: [Solved]) -> Text {
+fn combined_conclusion(solved: [Solved], members: [Envelope]) -> Text {
   claim result.starts_with(
     if solved.all(one => one.findings.verdict is :holds) { "HOLDS: " } else { "FAILS: " }
   )
 
   claim if solved.all(one => one.findings.verdict is :holds)
-      and weakest(envelopes(solved).map(one => one.worst)) is some((_, factor)) {
+      and weakest(members.map(one => one.worst)) is some((_, factor)) {
     result.starts_with(holds_by(factor))
   }
 
@@ -310,10 +315,9 @@ fn combined_conclusion(solved: [Solved]) -> Text {
     solved.filter_map(one => if one.findings.verdict is :holds { none } else { one.name })
   if not failing.is_empty() { return "FAILS: under {names(failing)}.\n" }
 
-  members = envelopes(solved)
-  worst = members.map(one => one.worst)
-  under = weakest(worst).map(((member, _)) => ", under {names([members[member].under])}") else ""
-  "HOLDS: {least_margin(worst)}{under}.\n"
+  (member, factor) = weakest(members.map(one => one.worst)) else return holds_with_no_force
+  Envelope { worst, under, .. } = members[member]
+  "HOLDS: {least_margin(worst, factor)}, under {names([under])}.\n"
 }
 
 pub fn combined_refusal(truss: Truss, refusals: [Refused]) -> Text {
