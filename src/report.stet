@@ -1,6 +1,6 @@
 // Words the results for the builder.
 import printf
-import unicode
+import unicode { Align }
 import ./check { Findings }
 import ./combined { Envelope, Refused, Solved, envelopes }
 import ./idle { shown_envelopes, shown_members }
@@ -109,17 +109,15 @@ fn weakest(results: [MemberResult]) -> (Size, F64)? {
 fn names(list: [Text]) -> Text { printf.replace_control_chars(list.join(", ")) }
 
 fn member_table(results: [MemberResult]) -> Text {
-  claim result == line_up(member_rows(results))
+  // The claim on `answer` names this function, so it would hold whatever this returned. This one
+  // ties it to the rows that are proved. The proofs stop there, since format_table has no claims.
+  claim result == unicode.format_table(member_rows(results), member_alignments)
 
-  line_up(member_rows(results))
-}
-
-// The proofs stop here, since format_table has no claims.
-fn line_up(rows: [List<Text>]) -> Text {
-  unicode.format_table(rows, [:left, :left, :left, :right, :right, :left, :left, :right, :right])
+  unicode.format_table(member_rows(results), member_alignments)
 }
 
 const member_heading: List<Text> = ["member", "kind", "state", "force kN", "margin", "against"]
+const member_alignments: List<Align> = [:left, :left, :left, :right, :right, :left]
 
 fn member_rows(results: [MemberResult]) -> List<List<Text>> {
   // Below the heading, there's one row for each member, in order, and no other.
@@ -132,6 +130,11 @@ fn member_rows(results: [MemberResult]) -> List<List<Text>> {
 fn member_row(row: MemberResult) -> List<Text> {
   claim shows(result, row)
 
+  with_overload_mark(result_cells(row), row)
+}
+
+// Returns the cells that go under `member_heading`. An idle member has none for a margin.
+fn result_cells(row: MemberResult) -> List<Text> {
   var cells: List<Text> = [
     row.member.name,
     row.member.kind.name,
@@ -142,6 +145,11 @@ fn member_row(row: MemberResult) -> List<Text> {
     cells.append([factor_text(margin.factor), margin.against.name])
   }
 
+  cells
+}
+
+// The mark has no heading, and ends the row.
+fn with_overload_mark(take cells: List<Text>, row: MemberResult) -> List<Text> {
   if row.is_overloaded() { cells.push("OVERLOADED") }
   cells
 }
@@ -150,6 +158,8 @@ fn member_row(row: MemberResult) -> List<Text> {
 // keeps a float that's a hair under 2.5 from reading as 2.49.
 fn factor_text(factor: F64) -> Text {
   if factor > 999.0 { return ">999" }
+
+  // Even the longer form would round 0.9999999999 up, and show an overloaded member at 1.00.
   if 0.99 < factor < 1.0 { return "0.99" }
   digits = factor.to_fixed(9)
   digits[..digits.size - 7]
@@ -192,6 +202,7 @@ pub fn refusal(truss: Truss, mechanism: Mechanism) -> Text {
 }
 
 fn joint_table(truss: Truss, joints: [MovingJoint]) -> Text {
+  // This ties the claim on `refusal` to the rows that are proved, as in `member_table`.
   claim result == unicode.format_table(joint_rows(truss, joints), [])
 
   unicode.format_table(joint_rows(truss, joints), [])
@@ -237,10 +248,14 @@ pub fn combined_answer(truss: Truss, solved: [Solved], idle_below: F64?) -> Text
 }
 
 fn envelope_table(members: [Envelope]) -> Text {
-  claim result == line_up(envelope_rows(members))
+  // This ties the claim on `combined_answer` to the rows that are proved, as in `member_table`.
+  claim result == unicode.format_table(envelope_rows(members), envelope_alignments)
 
-  line_up(envelope_rows(members))
+  unicode.format_table(envelope_rows(members), envelope_alignments)
 }
+
+const envelope_heading: List<Text> = member_heading + ["under", "most pull", "most push"]
+const envelope_alignments: List<Align> = member_alignments + [:left, :right, :right]
 
 // Says that the cells are those that show the member's worst result, with the combination and the
 // largest forces after the sixth, unless it has no margin.
@@ -258,18 +273,18 @@ fn envelope_rows(members: [Envelope]) -> List<List<Text>> {
   claim result.size == members.size + 1
   claim every index, member in members { shows_envelope(result[index + 1], member) }
 
-  [member_heading + ["under", "most pull", "most push"]] + members.map(envelope_row)
+  [envelope_heading] + members.map(envelope_row)
 }
 
 fn envelope_row(member: Envelope) -> List<Text> {
   claim shows_envelope(result, member)
 
-  cells = member_row(member.worst)
-  if member.worst.margin is none { return cells }
+  var cells = result_cells(member.worst)
+  if member.worst.margin is not none {
+    cells.append([member.under, force_text(member.most_pull), force_text(member.most_push)])
+  }
 
-  // OVERLOADED stays last.
-  added: List<Text> = [member.under, force_text(member.most_pull), force_text(member.most_push)]
-  cells[..6] + added + cells[6..]
+  with_overload_mark(cells, member.worst)
 }
 
 fn support_table(truss: Truss, solved: [Solved]) -> Text {
