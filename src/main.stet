@@ -6,6 +6,7 @@ import io
 import system
 import ./check { Checked, check_truss }
 import ./combined { check_combinations }
+import ./combined_report { combined_answer, combined_refusal }
 import ./loads { Design }
 import ./parse
 import ./report
@@ -151,11 +152,10 @@ fn check_all(design: Design, idle_below: F64?) -> u8 {
       result == 5
     } else {
       match combined {
-        :solved(solved) => io.printed()
-            == report.combined_answer(design.truss, solved, idle_below).bytes
+        :solved(solved) => io.printed() == combined_answer(design.truss, solved, idle_below).bytes
           and result == if every one in solved { one.findings.verdict is :holds } { 0 } else { 1 }
         :refused(refused) =>
-          io.printed() == report.combined_refusal(design.truss, refused).bytes and result == 3
+          io.printed() == combined_refusal(design.truss, refused).bytes and result == 3
       }
     }
   }
@@ -169,10 +169,10 @@ fn check_all(design: Design, idle_below: F64?) -> u8 {
 
   (text, exit) = match combined {
     :solved(solved) => (
-      report.combined_answer(design.truss, solved, idle_below),
+      combined_answer(design.truss, solved, idle_below),
       if solved.all(one => one.findings.verdict is :holds) { Exit.holds } else { Exit.unsafe },
     )
-    :refused(refused) => (report.combined_refusal(design.truss, refused), Exit.mechanism)
+    :refused(refused) => (combined_refusal(design.truss, refused), Exit.mechanism)
   }
 
   finish(text, exit)
