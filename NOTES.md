@@ -44,16 +44,15 @@ Here, an idle member is one with no force at all.
 - A refusal needn't single out the tie that starts a collapse, and may list sound ties that could go
   slack once the truss is falling. Where a truss can collapse in several ways, the order of the file
   can change which ties are listed, and whether a part that its loads hold taut is named.
-- A cross-braced panel has play, and isn't a mechanism, when weight shortens its posts and slackens
-  both of its ties. The forces are the same throughout the play. If a member turns too far at any end
-  of it, such an end is shown. If no tie catches it by a millionth, the truss can't be solved accurately.
+- A cross-braced panel has play when weight shortens its posts and slackens both of its ties. The
+  forces are the same throughout any play. If a member turns too far at any end of it, the truss fails,
+  and such an end is shown. If no tie catches it by a millionth, the truss can't be solved accurately.
 
 ### The report
 - There's no limit on stretch. A soft member can be shown squashed by more than its own length.
 - The last line gives one reason for failing: moving too far comes first, then an overload, and then
   not being steady.
-- A margin is printed rounded down, and one above 999 as `>999`. One that's under 1 by no more than a
-  trillionth is rounding error, and counts as 1.
+- A margin that's under 1 by no more than a trillionth is rounding error, and counts as 1.
 - Within rounding of the limit on steadiness, or of `--idle-below`'s FORCE, either answer will do. Of
   margins that are equal but for rounding, any may be named, whether of members or combinations.
 - If nothing moves, the first joint is said to move most.

@@ -1,7 +1,58 @@
 # Plane Truss Checker
 
-`truss` solves a pin-jointed plane truss, and lets slack tie rods drop out. It prints each member's
-force and its margin against yielding or buckling, or names the joints that can move freely.
+`truss` is for a builder who is sketching a roof or a footbridge, and wants to know whether it will
+stand. You list its joints, supports, loads and members in a text file. It prints the force in each
+member and how near that member is to failing. If the frame would fold up, it names the joints that
+can move instead.
+
+The truss has to lie in one plane, with a pin at every joint. A member is either a *bar*, which can
+push or pull, or a thin *tie*, which can only pull, and goes slack if it would have to push.
+
+This is for sketches. It applies no safety factors to the members, and takes bars to be perfectly
+straight, so a real strut buckles sooner. [How sure it is](#how-sure-it-is) says what is proved and
+what is only tested.
+
+## Checking a truss
+This file is examples/footbridge.truss:
+
+```
+# A 9 m footbridge, with crossed tie rods in its middle panel.
+#
+#        E-----F
+#      / | \ / | \
+#     /  | / \ |  \
+#    A---B-----C---D
+
+material steel 210 235           # modulus in GPa, yield stress in MPa
+section chord steel tube 60 4    # sizes in mm
+section rod   steel rod 16
+
+joint A 0 0                      # x and y in m
+joint B 3 0
+joint C 6 0
+joint D 9 0
+joint E 3 2
+joint F 6 2
+
+support A pin
+support D roller
+
+load B 0 -18                     # in kN, so this is 18 kN downward
+load C 0 -6
+
+bar AB A B chord
+bar BC B C chord
+bar CD C D chord
+bar AE A E chord
+bar EF E F chord
+bar FD F D chord
+bar BE B E chord
+bar CF C F chord
+tie BF B F rod
+tie CE C E rod
+```
+
+From the project's folder, build the command, and run it on that file:
 
     stet build -o tmp/truss
     tmp/truss examples/footbridge.truss
@@ -9,21 +60,51 @@ force and its margin against yielding or buckling, or names the joints that can 
 ```
 member  kind  state    force kN  margin  against
 AB      bar   pulling    21.000    7.87  yielding
+BC      bar   pulling    15.000   11.02  yielding
+CD      bar   pulling    15.000   11.02  yielding
 AE      bar   pushing    25.239    1.75  buckling
-...
+EF      bar   pushing    21.000    3.04  buckling
+FD      bar   pushing    18.028    2.45  buckling
+BE      bar   pulling    14.000   11.81  yielding
+CF      bar   pulling     6.000   27.56  yielding
 BF      tie   pulling     7.211    6.55  yielding
 CE      tie   idle        0.000
 
 joint  right mm   up mm
 A         0.000   0.000
 B         0.426  -2.658
-...
+C         0.731  -1.708
+D         1.035   0.000
+E         0.906  -2.468
+F         0.479  -1.627
 
 Slack ties, which drop out: CE.
 HOLDS: the least margin is 1.75, in AE.
 ```
 
-With no file, it reads standard input. Without the tie that's pulling, the bridge folds:
+## Reading the results
+The first table has a row for each member. It says whether the member is pulling, pushing or *idle*,
+which means that it has no force. The second table shows how far each joint moves under the loads.
+
+### Margins
+A *margin* is the force at which a member fails, divided by the force that it carries. AE's margin is
+1.75, so it would buckle under 1.75 times its force. A member with a margin below 1 is overloaded, and
+its row ends with `OVERLOADED`. Margins are rounded down, and one above 999 is printed as `>999`.
+
+A member that pulls fails by yielding. A bar that pushes fails by yielding or by buckling, whichever
+takes less force, and it's taken to buckle at its Euler load.
+
+### The verdict
+- **HOLDS** means that the truss stands, and none of the reasons below applies. The line gives the
+  least margin of any member.
+- **FAILS** means that a member is overloaded, that a member turns by more than 0.05 radians (about
+  3°), or that the frame as a whole isn't [steady](#steadiness). The figures are still printed, but in
+  the last two cases they can't be trusted.
+- **REFUSED** means that the truss is a *mechanism*, which can move without stretching a member. It
+  gets no forces.
+
+Without the tie that's pulling, the footbridge is a mechanism. The command reads standard input if
+it's given no file, so you can try that like this:
 
     grep -v 'tie BF' examples/footbridge.truss | tmp/truss
 
@@ -42,6 +123,25 @@ Ties that go slack as it moves: CE.
 A refusal may also name a part that its loads hold taut, even one that isn't joined to the part that
 collapses, and its list of slack ties may be incomplete.
 
+A joint that can only shift until a slack tie catches it has *play*. That doesn't make the truss a
+mechanism. The report names such joints, and shows them at one end of their play.
+
+### Exit codes
+| Exit code | Meaning |
+|-|-|
+| 0 | It holds |
+| 1 | A member is overloaded, or the truss moves too far or isn't steady, so its figures can't be trusted |
+| 2 | The command line or the file has a mistake, or the file can't be read |
+| 3 | It's a mechanism, and gets no forces |
+| 4 | It can't be solved accurately, and gets no forces |
+| 5 | The output couldn't be written |
+
+Exit code 4 is for a truss that rounding leaves in doubt: joints that are all but in line, or
+stiffnesses that differ enormously, keep its forces from being found, and nothing in it is plainly
+free. Plainly free means that a movement stretches the members, and goes against the loads, by under
+a trillionth of its own size. A truss with such a movement is refused, whatever kinks or thin members
+it has elsewhere. A joint that's only held by a slight kink may still go unnamed.
+
 ## The file
 Write one statement on each line, in any order. `#` starts a comment. x is to the right, and y is up.
 A line ends with LF, CR LF or a lone CR. A vertical tab, a form feed, U+0085, U+2028 or U+2029 is a
@@ -59,12 +159,18 @@ mistake anywhere, even in a comment, since some editors show it as a new line.
 | `bar NAME JOINT JOINT SECTION` | A member that pushes or pulls |
 | `tie NAME JOINT JOINT SECTION` | A member that only pulls |
 
+A member only weighs anything if its material has a `weight`. That acts at its ends, so it doesn't bend
+the member.
+
 A truss may be drawn anywhere, such as on a map grid. Moving all of it by the same distance changes
 nothing in its report, out to the limit on any number, which is ±1e15. Coordinates are read exactly to
 22 decimals, and rounded down past that. They're taken as written, so if another program rounds them as
 it moves them, that's a slightly different truss.
 
 ## Cases and combinations
+A roof has to stand under several sets of loads, such as snow in winter and a gale. To check them all
+at once, put each load in a named *case*, and add the cases up in *combinations*.
+
 A case exists once a load or a weight names it. Every case has to be used by a combination, and in a
 file with combinations, every load and weight needs a case. This is examples/all_weather_roof.truss:
 
@@ -97,6 +203,8 @@ combination gale   0.9  dead 1.5 wind
 ```
 
 Each combination is solved and judged afresh, since different ties go slack under each:
+
+    tmp/truss examples/all_weather_roof.truss
 
 ```
 member        kind  state    force kN  margin  against   under   most pull  most push
@@ -132,6 +240,20 @@ nothing is printed, and the error names it.
 
     tmp/truss --only gale examples/all_weather_roof.truss
 
+```
+member        kind  state    force kN  margin  against
+left-rafter   bar   pulling     2.185  108.12  yielding
+right-rafter  bar   pulling     1.446  163.41  yielding
+beam          bar   pushing     1.173    1.15  buckling
+
+joint  right mm  up mm
+left      0.000  0.000
+right    -0.062  0.000
+ridge    -0.020  0.120
+
+HOLDS: the least margin is 1.15, in beam.
+```
+
 Giving `--only` or `--idle-below` more than once is a mistake, even with the same value.
 
 ## Members with next to no force
@@ -146,7 +268,12 @@ member        kind  state    force kN  margin  against
 left-rafter   bar   pulling     2.185  108.12  yielding
 right-rafter  bar   pulling     1.446  163.41  yielding
 beam          bar   idle        1.173
-...
+
+joint  right mm  up mm
+left      0.000  0.000
+right    -0.062  0.000
+ridge    -0.020  0.120
+
 HOLDS: the least margin is 1.15, in beam.
 ```
 
@@ -161,10 +288,7 @@ row then shows its largest force in any of them. With `--only`, just that combin
 The truss is solved and judged just as it is without the option. So a tie that pulls a little still
 holds its joint, isn't listed as slack, and steadies the frame with all of its stiffness.
 
-## The results
-A margin is the force at which a member fails, divided by the force that it carries, so below 1 it's
-overloaded. A pushing bar fails at its yield force or its Euler load, whichever is lower.
-
+## Steadiness
 A frame can also fail as a whole while every member is sound: a shallow arch snaps through, and a
 slender mast bows. So it has to be *steady*: with ten times its forces in the members, it must still
 spring back from any small nudge. A member that's pushing drives a nudged joint further out of line,
@@ -177,8 +301,8 @@ L is the member's drawn length, and its force is negative if it pushes. `stretch
 move apart along it, and `shift` is how far one end moves across it, relative to the other. A frame
 that isn't steady keeps its figures, but fails.
 
-An idle tie, which is one with no force, resists one way only. It counts with all its E*A in a movement
-that stretches it, and with none in one that shortens it. The rule has two limits:
+An idle tie resists one way only. It counts with all its E*A in a movement that stretches it, and with
+none in one that shortens it. The rule has two limits:
 - **A tie that pulls, however little, counts both ways,** though a small lean could slacken it.
 - **With more than ten idle ties, a frame that isn't steady can still get HOLDS.** That's ten in the
   whole truss, under one set of loads. Each of them then counts both ways, with half its E*A. That never
@@ -186,25 +310,7 @@ that stretches it, and with none in one that shortens it. The rule has two limit
 
 So if a frame relies on such ties, see that they brace it firmly in both directions.
 
-This is for sketches. It applies no safety factors to the members, and takes bars to be perfectly
-straight, so a real strut buckles sooner. A member only weighs anything if its material has a
-`weight`, and that acts at its ends, so it doesn't bend the member.
-
-| Exit code | Meaning |
-|-|-|
-| 0 | It holds |
-| 1 | A member is overloaded, or the truss moves too far or isn't steady, so its figures can't be trusted |
-| 2 | The command line or the file has a mistake, or the file can't be read |
-| 3 | It's a mechanism, and gets no forces |
-| 4 | It can't be solved accurately, and gets no forces |
-| 5 | The output couldn't be written |
-
-Exit code 4 is for a truss that rounding leaves in doubt: joints that are all but in line, or
-stiffnesses that differ enormously, keep its forces from being found, and nothing in it is plainly
-free. Plainly free means that a movement stretches the members, and goes against the loads, by under
-a trillionth of its own size. A truss with such a movement is refused, whatever kinks or thin members
-it has elsewhere. A joint that's only held by a slight kink may still go unnamed.
-
+## How long it takes
 A cross-tied girder of 25,000 members usually takes about a second. Wide meshes are slower: a
 cross-tied wall of 30 by 30 panels takes 2 to 20 s, and 50 by 50 up to 4 minutes. A truss that folds
 or has play in 1,000 separate places takes up to 15 s, and in several thousand, minutes. A fan of
@@ -212,6 +318,22 @@ several hundred stays can take over a minute to refuse. Each combination takes a
 of its own, and adds some 4 MB of memory for that girder.
 
 ## How sure it is
+Some things are *proved*, which means that the compiler has shown them to be true for every truss.
+Others are only *tested*, by trying them on many trusses.
+
+- **The margins are proved.** Given the forces that were found, every member gets one row with the
+  right margin, and a truss with an overloaded member never gets HOLDS. It's also proved that a tie is
+  never shown as pushing, and that a refused truss gets no forces.
+- **Finding the forces isn't proved, so they're checked on every run.** They have to balance your loads
+  at every joint, and agree with how far each member stretches. A refusal is checked too, by trying the
+  movement that it found. It's proved that an answer which fails these checks isn't printed, and the
+  checks themselves are tested.
+- **The rest is only tested.** That includes reading your file, adding up its loads, deciding whether
+  the frame is steady, finding every joint that can move, and writing out the numbers.
+
+The rest of this section gives the exact promises, with their limits.
+
+### In detail
 The proofs start from the truss as it was read and the forces that the solver found, and stop at what
 goes in each cell of a table. Reading the input, working out each member's length and direction,
 writing out the numbers and lining up the columns are only tested. The forces are checked on every run,
