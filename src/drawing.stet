@@ -13,10 +13,10 @@ const places = 22
 // A member that's more than this many of its lengths from the first joint is measured by itself.
 const nearby_lengths = 1000.0
 
-// It counts units of the last decimal place, in m.
+// A joint's x or y, as a whole number of the last decimal place that's kept.
 pub type Coordinate { units: i128 }
 
-// Returns none unless the word is a number within the file's limit. Any further decimals are
+// Returns none unless the word is a number within the file's limit. Decimals past `places` are
 // rounded down, which is alike on both sides of the origin.
 pub fn Coordinate.read(word: Str) -> Coordinate? {
   nearest = try word.to_float()
